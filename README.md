@@ -1,0 +1,2 @@
+# whynot
+Explains why an expected record isn't in a transformation's output.

@@ -1,0 +1,3 @@
+// Explains why an expected record isn't in a transformation's output.
+
+pub module
