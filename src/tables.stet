@@ -1,0 +1,96 @@
+// Tables of records, and how they're read.
+
+import csv
+import json
+import ./values { Record, Value }
+
+// Every row has a value for each column.
+pub type Table { pub readonly columns: List<Text>, pub readonly rows: List<List<Value>> }
+  claim every row in @rows { row.size == @columns.size }
+
+pub type TableProblem =
+  | repeated_column(Text)
+  | unknown_column(Text)
+  | wrong_width(row: Size)
+  | not_a_number(column: Text, line: Size)
+
+pub TableProblem is Shown {
+  fn text(self) -> Text {
+    match self {
+      :repeated_column(name) => "two columns are named {json.quote(name)}"
+      :unknown_column(name) => "there's no column {json.quote(name)}"
+      :wrong_width(row) => "rows[{row}] doesn't have one value for each column"
+      :not_a_number(name, line) => "{json.quote(name)} isn't a number on line {line}"
+    }
+  }
+}
+
+pub fn Table.new(take columns: List<Text>, take rows: List<List<Value>>) -> Table
+    fails TableProblem {
+  if repeated_name(columns) is some(name) { fail :repeated_column(name) }
+  if rows.find_where(row => row.size != columns.size) is some(at) { fail :wrong_width(at) }
+  Table { columns, rows }
+}
+
+// The table has every column that any record has, and is null where a record lacks one.
+pub fn Table.of_records(records: [Record]) -> Table {
+  var names = Set<Text>()
+  for record in records {
+    for name, _ in record { names.add(name) }
+  }
+
+  columns = names.keys()
+  Table { columns, rows: records.map(record => columns.map(name => record.get(name) else :null)) }
+}
+
+// Reads an array of flat objects.
+pub fn Table.from_json(text: Str) -> Table fails json.Error {
+  Table.of_records(json.decode<List<Record>>(text))
+}
+
+// Reads CSV that has a header, where an empty cell is null. Only the columns that are listed in
+// `numbers` are read as numbers, since a guess would turn the postcode 01234 into 1234.
+pub fn Table.from_csv(text: Str, numbers: [Str] = [], separator: csv.Separator = ',') -> Table
+    fails csv.ParseError | TableProblem {
+  var reader = csv.named_reader(text, separator), rows = List<List<Value>>()
+  columns = copy reader.names
+  for name in numbers {
+    if not columns.has(name) { fail TableProblem.unknown_column(name) }
+  }
+
+  is_number = columns.map(name => numbers.has(name))
+  while reader.next() {
+    var row = List<Value>()
+    for at, cell in reader.row {
+      row.push(
+        read_cell(cell, is_number[at]) else fail TableProblem.not_a_number(columns[at], reader.line)
+      )
+    }
+
+    rows.push(row)
+  }
+
+  Table.new(columns, rows)
+}
+
+fn read_cell(cell: Str, is_number: Bool) -> Value? {
+  if cell.is_empty() { :null } else if is_number { values.number(cell.trim()) } else { :text(cell) }
+}
+
+pub fn Table.records(self) -> List<Record> { @rows.map(row => record_of(@columns, row)) }
+
+pub fn record_of(columns: [Text], row: [Value]) -> Record {
+  var record = Record()
+  for at, name in columns { record[name] = row[at] }
+  record
+}
+
+pub fn repeated_name(names: [Text]) -> Text? {
+  var seen = Set<Text>()
+  for name in names {
+    if seen.has(name) { return name }
+    seen.add(name)
+  }
+
+  none
+}

@@ -1,0 +1,25 @@
+import ./values { int }
+
+test "a table's columns and rows have to agree" {
+  expect Table.new(["id", "id"], []) fails :repeated_column("id")
+  expect Table.new(["id"], [[int(1)], []]) fails :wrong_width(1)
+}
+
+test "a field that a JSON record lacks is null" {
+  people = Table.from_json(`[{"id": 1}, {"name": "Bo", "id": 2}]`)
+  expect people.columns == ["id", "name"]
+  expect people.rows == [[int(1), :null], [int(2), :text("Bo")]]
+  expect json.encode(people.records()) == `[{"id":1,"name":null},{"id":2,"name":"Bo"}]`
+  expect Table.from_json(`[{"tags": []}]`) fails json.Error { .. }
+}
+
+test "only the listed CSV columns are numbers" {
+  people = Table.from_csv("id,postcode\n1,01234\n,\n", numbers: ["id"])
+  expect people.rows == [[int(1), :text("01234")], [:null, :null]]
+}
+
+test "bad CSV is refused" {
+  expect Table.from_csv("id\n1\nx\n", numbers: ["id"]) fails TableProblem.not_a_number("id", 3)
+  expect Table.from_csv("id\n1\n", numbers: ["ID"]) fails TableProblem.unknown_column("ID")
+  expect Table.from_csv("id\n1,2\n") fails csv.ParseError { .. }
+}
