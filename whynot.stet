@@ -2,6 +2,9 @@
 
 pub module
 
+import ./src/engine
+import ./src/plans
+import ./src/steps
 import ./src/tables
 import ./src/values
 
@@ -9,8 +12,23 @@ pub type Value = values.Value
 pub type Record = values.Record
 pub type Table = tables.Table
 pub type TableProblem = tables.TableProblem
+pub type Tables = plans.Tables
+
+pub type Pipeline = steps.Pipeline
+pub type Step = steps.Step
+pub type Condition = steps.Condition
+pub type Test = steps.Test
+pub type Problem = plans.Problem
 
 pub fn int(number: Int) -> Value { values.int(number) }
 
 // Reads an exact number, such as "-12.50" or "1e6".
 pub fn number(written: Str) -> Value? { values.number(written) }
+
+// Returns the pipeline's output.
+pub fn run(sources: Tables, pipeline: Pipeline) -> Table fails Problem {
+  plan = plans.plan(sources, pipeline)
+  Table.new(plan.output_columns, engine.output(plan).map(row => row.cells.value)) catch _ {
+    panic("a plan's rows fit its columns")
+  }
+}

@@ -1,0 +1,51 @@
+// A transformation, written as data.
+
+import json { Json }
+import ./values { Value }
+
+// Starts with the records of the table `from`, and applies each step in turn.
+pub data Pipeline { from: Text, steps: List<Step> }
+
+pub type Step =
+  | filter(Condition)            // Keeps the rows that meet the condition.
+  | filter_any(List<Condition>)  // Keeps the rows that meet at least one.
+  | rename(from: Text, to: Text)
+  | select(List<Text>)  // Keeps these columns, in this order.
+
+pub data Condition { column: Text, test: Test }
+
+// Null is an ordinary value here, so `equals(:null)` finds it and `not_equals(x)` passes it. A
+// bound passes only values of its own kind, and the last two tests pass only text.
+pub type Test =
+  | equals(Value)
+  | not_equals(Value)
+  | one_of(List<Value>)
+  | none_of(List<Value>)
+  | at_least(Value)
+  | above(Value)
+  | at_most(Value)
+  | below(Value)
+  | contains(Text)
+  | starts_with(Text)
+
+pub Pipeline is Json
+
+// An unknown field is refused, since skipping a misspelled option would change what a step does.
+pub fn Pipeline.from_json(text: Str) -> Pipeline fails json.Error {
+  json.decode_strict<Pipeline>(text)
+}
+
+pub fn Test.passes(self, value: Value) -> Bool {
+  match self {
+    :equals(other) => value == other
+    :not_equals(other) => value != other
+    :one_of(listed) => listed.has(value)
+    :none_of(listed) => not listed.has(value)
+    :at_least(bound) => value.compare(bound) is some(order) and order >= 0
+    :above(bound) => value.compare(bound) is some(order) and order > 0
+    :at_most(bound) => value.compare(bound) is some(order) and order <= 0
+    :below(bound) => value.compare(bound) is some(order) and order < 0
+    :contains(part) => value is :text(words) and words.contains(part)
+    :starts_with(prefix) => value is :text(words) and words.starts_with(prefix)
+  }
+}
