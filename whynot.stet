@@ -18,6 +18,8 @@ pub type Pipeline = steps.Pipeline
 pub type Step = steps.Step
 pub type Condition = steps.Condition
 pub type Test = steps.Test
+pub type Join = steps.Join
+pub type JoinKind = steps.JoinKind
 pub type Problem = plans.Problem
 
 pub fn int(number: Int) -> Value { values.int(number) }

@@ -1,6 +1,6 @@
 // Runs a plan forward. Each row remembers where it came from.
 
-import ./plans { Action, Plan }
+import ./plans { Action, Lookup, Plan, pick }
 import ./values { Value }
 
 // A source record, by its position in its table.
@@ -41,10 +41,25 @@ pub fn apply(action: Action, rows: [Row]) -> List<Row> {
       }
       :rename => passed.push(Row { ..row, parent })
       :select(kept) => passed.push(Row { ..row, cells: Frozen.of(pick(row.cells, kept)), parent })
+      :join(lookup) => passed.append(joined(lookup, row, parent))
     }
   }
 
   passed
 }
 
-pub fn pick(cells: [Value], columns: [Size]) -> List<Value> { columns.map(at => cells[at]) }
+fn joined(lookup: Lookup, row: Row, parent: Size) -> List<Row> {
+  partners = lookup.partners(row.cells)
+  match (lookup.kind, partners.is_empty()) {
+    (:inner, true) | (:anti, false) => []
+    (:left | :anti, true) => {
+      nulls = List.filled(lookup.added.size, Value.null)
+      [Row { ..row, cells: Frozen.of(row.cells.value + nulls), parent }]
+    }
+    (:inner | :left, false) => partners.map(record => Row {
+      cells: Frozen.of(row.cells.value + pick(lookup.table.rows[record], lookup.added)),
+      sources: Frozen.of(row.sources.value + [Source { table: lookup.name, record }]),
+      parent,
+    })
+  }
+}

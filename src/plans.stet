@@ -1,8 +1,9 @@
 // Checks a pipeline's names against its tables, and turns them into positions.
 
 import json
-import ./steps { Condition, Pipeline, Step, Test }
+import ./steps { Condition, Join, JoinKind, Pipeline, Step, Test }
 import ./tables { Table }
+import ./values { Value }
 
 pub type Tables = Map<Text, Table>
 
@@ -31,8 +32,24 @@ pub type Action =
   | filter(List<Check>)  // A row has to pass one of them.
   | rename
   | select(List<Size>)
+  | join(Lookup)
 
 pub data Check { column: Size, test: Test }
+
+pub data Lookup {
+  kind: JoinKind,
+  name: Text,
+  table: read Table,
+  row_key: List<Size>,
+  table_key: List<Size>,
+  added: List<Size>,  // The table's columns that go on the end of a row.
+  index: Map<List<Value>, List<Size>>,
+}
+
+// Returns the positions of the table's records that have this row's key.
+pub fn Lookup.partners(self, cells: [Value]) -> [Size] { @index.get(pick(cells, @row_key)) else [] }
+
+pub fn pick(cells: [Value], columns: [Size]) -> List<Value> { columns.map(at => cells[at]) }
 
 pub fn plan(sources: Tables, pipeline: Pipeline) -> Plan fails Problem {
   start = sources.get(pipeline.from) else fail :unknown_table(pipeline.from)
@@ -40,7 +57,7 @@ pub fn plan(sources: Tables, pipeline: Pipeline) -> Plan fails Problem {
   for at, step in pipeline.steps {
     layout.step = at
     columns = copy layout.columns
-    stages.push(Stage { columns, action: layout.advance(step) })
+    stages.push(Stage { columns, action: layout.advance(step, sources) })
   }
 
   Plan { from: pipeline.from, start, stages, output_columns: layout.columns }
@@ -50,7 +67,9 @@ pub fn plan(sources: Tables, pipeline: Pipeline) -> Plan fails Problem {
 type Layout { step: Size, columns: List<Text> }
 
 // Returns the step's action, and moves on to the columns that it leaves.
-fn Layout.advance(edit self, step: Step) -> Action {
+fn Layout.advance(edit self, step: Step, sources: Tables) -> Action {
+  from sources
+
   action: Action = match step {
     :filter(condition) => :filter([@check(condition)])
     :filter_any(conditions) => :filter(conditions.map(condition => @check(condition)))
@@ -63,6 +82,11 @@ fn Layout.advance(edit self, step: Step) -> Action {
       kept = names.map(name => @position(name))
       @columns = names
       :select(kept)
+    }
+    :join(join) => {
+      lookup = @lookup(join, sources)
+      for at in lookup.added { @columns.push(join.prefix + lookup.table.columns[at]) }
+      :join(lookup)
     }
   }
 
@@ -77,4 +101,27 @@ fn Layout.position(self, name: Text) -> Size {
 
 fn Layout.check(self, condition: Condition) -> Check {
   Check { column: @position(condition.column), test: condition.test }
+}
+
+fn Layout.lookup(self, join: Join, sources: Tables) -> Lookup {
+  from sources
+
+  table = sources.get(join.table) else fail Problem.unknown_table(join.table)
+  row_key = join.on.map(pair => @position(pair.0))
+  table_key: List<Size> = join.on.map(pair => {
+    table.columns.find(pair.1) else fail Problem.unknown_column(@step, pair.1)
+  })
+
+  var added = List<Size>()
+  for at in 0..table.columns.size {
+    if join.kind != :anti and not table_key.has(at) { added.push(at) }
+  }
+
+  var index = Map<List<Value>, List<Size>>()
+  for record, cells in table.rows {
+    key = pick(cells, table_key)
+    if not key.has(:null) { index.get_or_insert(key, []).push(record) }
+  }
+
+  Lookup { kind: join.kind, name: join.table, table, row_key, table_key, added, index }
 }

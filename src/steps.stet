@@ -11,6 +11,7 @@ pub type Step =
   | filter_any(List<Condition>)  // Keeps the rows that meet at least one.
   | rename(from: Text, to: Text)
   | select(List<Text>)  // Keeps these columns, in this order.
+  | join(Join)
 
 pub data Condition { column: Text, test: Test }
 
@@ -27,6 +28,20 @@ pub type Test =
   | below(Value)
   | contains(Text)
   | starts_with(Text)
+
+// Pairs each row with the records of `table` that have its key. A key with a null matches nothing.
+// The table's other columns are added to the row, with `prefix` before their names.
+pub data Join {
+  table: Text,
+  on: List<(Text, Text)>,  // Each pair is a column of the row, and then one of the table.
+  kind: JoinKind = :inner,
+  prefix: Text = "",
+}
+
+pub type JoinKind =
+  | inner  // Drops a row that has no partner.
+  | left   // Keeps a row that has no partner, with nulls in the added columns.
+  | anti   // Keeps only the rows that have no partner, and adds no columns.
 
 pub Pipeline is Json
 

@@ -1,5 +1,5 @@
-import whynot { Condition, Pipeline, Problem, int }
-import ./shop { customers, filter, shop }
+import whynot { Condition, Join, Pipeline, Problem, int }
+import ./shop { customers, filter, join, orders, shop }
 
 // The output's header and rows, with a semicolon between each.
 fn output(pipeline: Pipeline) -> Text {
@@ -33,4 +33,25 @@ test "a name that's unknown or ambiguous is refused, even if no row gets that fa
   ])) fails Problem.unknown_column(2, "age")
   expect output(customers([:rename("age", "id")])) fails Problem.repeated_column(0, "id")
   expect output(customers([:select(["id", "id"])])) fails Problem.repeated_column(0, "id")
+}
+
+test "each kind of join treats a row with no partner in its own way" {
+  expect output(customers([:select(["id"]), join("orders", "id", "customer")]))
+    == "id order total; 1 10 25; 2 11 5; 2 12 80"
+  expect output(orders([join("customers", "customer", "id", :left), :select(["order", "name"])]))
+    == "order name; 10 Ann; 11 Bo; 12 Bo; 13 null; 14 null"
+  expect output(customers([:select(["id"]), join("orders", "id", "customer", :anti)]))
+    == "id; 3; 4; 5"
+}
+
+test "a join compares its whole key, and a null in it matches nothing" {
+  itself = Join { table: "customers", on: [("city", "city"), ("email", "email")], prefix: "other_" }
+  expect output(customers([:join(itself), :select(["id", "other_id"])]))
+    == "id other_id; 1 1; 2 2; 4 4"
+}
+
+test "a join's names are checked" {
+  expect output(customers([join("order", "id", "customer")])) fails Problem.unknown_table("order")
+  expect output(customers([join("orders", "id", "id")])) fails Problem.unknown_column(0, "id")
+  expect output(customers([join("customers", "id", "id")])) fails Problem.repeated_column(0, "name")
 }

@@ -1,6 +1,6 @@
 // The tables that the example tests share, and short ways to write steps.
 
-import whynot { Condition, Pipeline, Step, Table, Tables, Test }
+import whynot { Condition, Join, JoinKind, Pipeline, Step, Table, Tables, Test }
 
 pub fn shop() -> Tables {
   customers = """
@@ -32,3 +32,7 @@ pub fn customers(steps: [Step]) -> Pipeline { Pipeline { from: "customers", step
 pub fn orders(steps: [Step]) -> Pipeline { Pipeline { from: "orders", steps } }
 
 pub fn filter(column: Str, test: Test) -> Step { :filter(Condition { column, test }) }
+
+pub fn join(table: Str, ours: Str, theirs: Str, kind: JoinKind = :inner) -> Step {
+  :join(Join { table, on: [(ours, theirs)], kind })
+}
