@@ -20,6 +20,10 @@ pub type Condition = steps.Condition
 pub type Test = steps.Test
 pub type Join = steps.Join
 pub type JoinKind = steps.JoinKind
+pub type Overwrite = steps.Overwrite
+pub type Operand = steps.Operand
+pub type Deduplicate = steps.Deduplicate
+pub type Keep = steps.Keep
 pub type Problem = plans.Problem
 
 pub fn int(number: Int) -> Value { values.int(number) }

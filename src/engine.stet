@@ -1,6 +1,7 @@
 // Runs a plan forward. Each row remembers where it came from.
 
-import ./plans { Action, Lookup, Plan, pick }
+import ./plans { Action, Lookup, Plan, Write, pick }
+import ./steps { Keep }
 import ./values { Value }
 
 // A source record, by its position in its table.
@@ -33,15 +34,20 @@ pub fn output(plan: Plan) -> List<Row> { rows_before(plan, plan.stages.size) }
 
 // Returns the rows that a step passes on, in the order of their parents.
 pub fn apply(action: Action, rows: [Row]) -> List<Row> {
+  winners = winners_of(action, rows)
   var passed = List<Row>()
   for parent, row in rows {
     match action {
-      :filter(checks) => if checks.any(check => check.test.passes(row.cells[check.column])) {
+      :filter(checks) => if checks.any(check => check.passes(row.cells)) {
         passed.push(Row { ..row, parent })
       }
       :rename => passed.push(Row { ..row, parent })
       :select(kept) => passed.push(Row { ..row, cells: Frozen.of(pick(row.cells, kept)), parent })
       :join(lookup) => passed.append(joined(lookup, row, parent))
+      :overwrite(write) => {
+        passed.push(Row { ..row, cells: Frozen.of(overwritten(write, row.cells)), parent })
+      }
+      :deduplicate(_, _) => if winners[parent] == parent { passed.push(Row { ..row, parent }) }
     }
   }
 
@@ -62,4 +68,36 @@ fn joined(lookup: Lookup, row: Row, parent: Size) -> List<Row> {
       parent,
     })
   }
+}
+
+fn overwritten(write: Write, cells: [Value]) -> List<Value> {
+  var result = copy cells
+  if write.column == cells.size { result.push(:null) }
+  if write.applies(cells) {
+    result[write.column] = match write.to {
+      :value(value) => value
+      :column(at) => cells[at]
+    }
+  }
+
+  result
+}
+
+// For each row, returns the position of the one that's kept for its key. It's empty unless the step
+// removes duplicates.
+pub fn winners_of(action: Action, rows: [Row]) -> List<Size> {
+  :deduplicate(key, keep) = action else return []
+  var winners = List.filled(rows.size, Size(0))
+  for group in rivals(rows, key, keep) {
+    for at in group { winners[at] = group[0] }
+  }
+
+  winners
+}
+
+// Groups the positions of the rows that share a key, with the preferred row first in each group.
+pub fn rivals(rows: [Row], key: [Size], keep: Keep) -> List<List<Size>> {
+  var groups = Map<List<Value>, List<Size>>()
+  for at, row in rows { groups.get_or_insert(pick(row.cells, key), []).push(at) }
+  groups.map((_, group) => if keep == :last { group.reversed() } else { group })
 }

@@ -1,7 +1,7 @@
 // Checks a pipeline's names against its tables, and turns them into positions.
 
 import json
-import ./steps { Condition, Join, JoinKind, Pipeline, Step, Test }
+import ./steps { Condition, Join, JoinKind, Keep, Overwrite, Pipeline, Step, Test }
 import ./tables { Table }
 import ./values { Value }
 
@@ -33,8 +33,22 @@ pub type Action =
   | rename
   | select(List<Size>)
   | join(Lookup)
+  | overwrite(Write)
+  | deduplicate(key: List<Size>, keep: Keep)
 
 pub data Check { column: Size, test: Test }
+
+pub fn Check.passes(self, cells: [Value]) -> Bool { @test.passes(cells[@column]) }
+
+// A new column's position is just past the end of the row.
+pub data Write { column: Size, to: Input, when: Check? }
+
+pub type Input = value(Value) | column(Size)
+
+pub fn Write.applies(self, cells: [Value]) -> Bool {
+  check = @when else return true
+  check.passes(cells)
+}
 
 pub data Lookup {
   kind: JoinKind,
@@ -88,6 +102,12 @@ fn Layout.advance(edit self, step: Step, sources: Tables) -> Action {
       for at in lookup.added { @columns.push(join.prefix + lookup.table.columns[at]) }
       :join(lookup)
     }
+    :overwrite(overwrite) => {
+      write = @write(overwrite)
+      @columns.push_unique(overwrite.column)
+      :overwrite(write)
+    }
+    :deduplicate(rule) => :deduplicate(rule.key.map(name => @position(name)), rule.keep)
   }
 
   // With two columns of one name, a later step or a description could mean either.
@@ -101,6 +121,16 @@ fn Layout.position(self, name: Text) -> Size {
 
 fn Layout.check(self, condition: Condition) -> Check {
   Check { column: @position(condition.column), test: condition.test }
+}
+
+fn Layout.write(self, overwrite: Overwrite) -> Write {
+  to: Input = match overwrite.to {
+    :value(value) => :value(value)
+    :column(name) => :column(@position(name))
+  }
+
+  when = overwrite.when.map(condition => @check(condition))
+  Write { column: @columns.find(overwrite.column) else @columns.size, to, when }
 }
 
 fn Layout.lookup(self, join: Join, sources: Tables) -> Lookup {

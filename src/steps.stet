@@ -12,6 +12,8 @@ pub type Step =
   | rename(from: Text, to: Text)
   | select(List<Text>)  // Keeps these columns, in this order.
   | join(Join)
+  | overwrite(Overwrite)
+  | deduplicate(Deduplicate)
 
 pub data Condition { column: Text, test: Test }
 
@@ -42,6 +44,17 @@ pub type JoinKind =
   | inner  // Drops a row that has no partner.
   | left   // Keeps a row that has no partner, with nulls in the added columns.
   | anti   // Keeps only the rows that have no partner, and adds no columns.
+
+// Writes a column of the rows that meet `when`, or of all rows if there's no condition. A column
+// that doesn't exist is added, and is null in the other rows.
+pub data Overwrite { column: Text, to: Operand, when: Condition? = none }
+
+pub type Operand = value(Value) | column(Text)
+
+// Keeps one of the rows that have the same key. Here a null equals another null.
+pub data Deduplicate { key: List<Text>, keep: Keep }
+
+pub type Keep = first | last
 
 pub Pipeline is Json
 

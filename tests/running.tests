@@ -1,5 +1,5 @@
 import whynot { Condition, Join, Pipeline, Problem, int }
-import ./shop { customers, filter, join, orders, shop }
+import ./shop { customers, deduplicate, filter, join, orders, overwrite, shop }
 
 // The output's header and rows, with a semicolon between each.
 fn output(pipeline: Pipeline) -> Text {
@@ -54,4 +54,20 @@ test "a join's names are checked" {
   expect output(customers([join("order", "id", "customer")])) fails Problem.unknown_table("order")
   expect output(customers([join("orders", "id", "id")])) fails Problem.unknown_column(0, "id")
   expect output(customers([join("customers", "id", "id")])) fails Problem.repeated_column(0, "name")
+}
+
+test "an overwrite changes the rows that meet its condition" {
+  small = Condition { column: "total", test: :below(int(20)) }
+  expect output(orders([overwrite("total", :value(int(0)), small), :select(["total"])]))
+    == "total; 25; 0; 80; 40; 0"
+  expect output(orders([overwrite("total", :column("order")), :select(["total"])]))
+    == "total; 10; 11; 12; 13; 14"
+  expect output(orders([overwrite("fee", :value(int(3)), small), :select(["fee"])]))
+    == "fee; null; 3; null; null; 3"
+  expect output(orders([overwrite("fee", :column("fee"))])) fails Problem.unknown_column(0, "fee")
+}
+
+test "one row is kept for each key, and null is a key too" {
+  expect output(customers([deduplicate("email", :first), :select(["id"])])) == "id; 1; 2; 3"
+  expect output(customers([deduplicate("email", :last), :select(["id"])])) == "id; 2; 4; 5"
 }

@@ -1,6 +1,9 @@
 // The tables that the example tests share, and short ways to write steps.
 
-import whynot { Condition, Join, JoinKind, Pipeline, Step, Table, Tables, Test }
+import whynot {
+  Condition, Deduplicate, Join, JoinKind, Keep, Operand, Overwrite, Pipeline, Step, Table, Tables,
+  Test,
+}
 
 pub fn shop() -> Tables {
   customers = """
@@ -35,4 +38,12 @@ pub fn filter(column: Str, test: Test) -> Step { :filter(Condition { column, tes
 
 pub fn join(table: Str, ours: Str, theirs: Str, kind: JoinKind = :inner) -> Step {
   :join(Join { table, on: [(ours, theirs)], kind })
+}
+
+pub fn overwrite(column: Str, to: Operand, when: Condition? = none) -> Step {
+  :overwrite(Overwrite { column, to, when })
+}
+
+pub fn deduplicate(column: Str, keep: Keep) -> Step {
+  :deduplicate(Deduplicate { key: [column], keep })
 }
