@@ -12,6 +12,7 @@ pub type Problem =
   | unknown_table(Text)
   | unknown_column(step: Size, column: Text)
   | repeated_column(step: Size, column: Text)
+  | not_in_output(Text)  // The description names this column.
 
 pub Problem is Shown {
   fn text(self) -> Text {
@@ -19,6 +20,7 @@ pub Problem is Shown {
       :unknown_table(name) => "there's no table {json.quote(name)}"
       :unknown_column(step, name) => "steps[{step}] has no column {json.quote(name)} to read"
       :repeated_column(step, name) => "steps[{step}] makes a second column {json.quote(name)}"
+      :not_in_output(name) => "the output has no column {json.quote(name)}"
     }
   }
 }
