@@ -2,6 +2,8 @@
 
 pub module
 
+import ./src/backward
+import ./src/blame
 import ./src/engine
 import ./src/plans
 import ./src/steps
@@ -26,6 +28,17 @@ pub type Deduplicate = steps.Deduplicate
 pub type Keep = steps.Keep
 pub type Problem = plans.Problem
 
+pub type Source = engine.Source
+pub type Loss = blame.Loss
+pub type Reason = blame.Reason
+
+pub type Answer =
+  | present(List<Record>)  // The output's rows that fit the description.
+  | lost(Report)
+  | no_source
+
+pub data Report { losses: List<Loss> }
+
 pub fn int(number: Int) -> Value { values.int(number) }
 
 // Reads an exact number, such as "-12.50" or "1e6".
@@ -37,4 +50,17 @@ pub fn run(sources: Tables, pipeline: Pipeline) -> Table fails Problem {
   Table.new(plan.output_columns, engine.output(plan).map(row => row.cells.value)) catch _ {
     panic("a plan's rows fit its columns")
   }
+}
+
+// Explains why the pipeline's output has no row with all of the expected values.
+pub fn explain(sources: Tables, pipeline: Pipeline, expected: Record) -> Answer fails Problem {
+  plan = plans.plan(sources, pipeline)
+  goal = backward.described(plan, expected)
+  found = engine.output(plan).filter(row => goal.fits(row.cells))
+  if not found.is_empty() {
+    return :present(found.map(row => tables.record_of(plan.output_columns, row.cells)))
+  }
+
+  losses = blame.follow(plan, backward.carry(plan, goal))
+  if losses.is_empty() { :no_source } else { :lost(Report { losses }) }
 }

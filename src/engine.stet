@@ -70,7 +70,7 @@ fn joined(lookup: Lookup, row: Row, parent: Size) -> List<Row> {
   }
 }
 
-fn overwritten(write: Write, cells: [Value]) -> List<Value> {
+pub fn overwritten(write: Write, cells: [Value]) -> List<Value> {
   var result = copy cells
   if write.column == cells.size { result.push(:null) }
   if write.applies(cells) {

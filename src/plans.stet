@@ -43,7 +43,7 @@ pub data Check { column: Size, test: Test }
 pub fn Check.passes(self, cells: [Value]) -> Bool { @test.passes(cells[@column]) }
 
 // A new column's position is just past the end of the row.
-pub data Write { column: Size, to: Input, when: Check? }
+pub data Write { name: Text, column: Size, to: Input, when: Check? }
 
 pub type Input = value(Value) | column(Size)
 
@@ -132,7 +132,8 @@ fn Layout.write(self, overwrite: Overwrite) -> Write {
   }
 
   when = overwrite.when.map(condition => @check(condition))
-  Write { column: @columns.find(overwrite.column) else @columns.size, to, when }
+  column = @columns.find(overwrite.column) else @columns.size
+  Write { name: overwrite.column, column, to, when }
 }
 
 fn Layout.lookup(self, join: Join, sources: Tables) -> Lookup {

@@ -1,0 +1,106 @@
+import json
+import whynot { Answer, Condition, Loss, Pipeline, Problem, Reason, Record, Source, int }
+import ./shop { customers, deduplicate, filter, join, orders, overwrite, shop }
+
+fn ask(pipeline: Pipeline, expected: Str) -> Answer {
+  whynot.explain(shop(), pipeline, json.decode<Record>(expected))
+}
+
+fn losses(pipeline: Pipeline, expected: Str) -> List<Loss> {
+  :lost(report) = ask(pipeline, expected) else panic("the row should be lost")
+  report.losses
+}
+
+// Each loss's step, first source and reason.
+fn outline(found: [Loss]) -> List<(Size, Source, Reason)> {
+  found.map(loss => (loss.step, loss.sources[0], loss.reason))
+}
+
+fn customer(record: Size) -> Source { Source { table: "customers", record } }
+
+fn order(record: Size) -> Source { Source { table: "orders", record } }
+
+test "rows that are there are reported, even if a similar one was lost" {
+  pipeline = customers([filter("age", :above(int(16))), :select(["name", "city"])])
+  :present(rows) = ask(pipeline, `{"city": "Leeds"}`) else panic("Ann is there")
+  expect json.encode(rows) == `[{"name":"Ann","city":"Leeds"}]`
+  expect ask(pipeline, "\{}") is :present([_, _, _])
+}
+
+test "the filter is blamed, with the row as it received it" {
+  pipeline = customers([
+    :select(["name", "age"]),
+    filter("age", :at_least(int(18))),
+    :rename("name", "who"),
+    :select(["who"]),
+  ])
+  row = json.decode<Record>(`{"name": "Ann", "age": 17}`)
+  expect losses(pipeline, `{"who": "Ann"}`)
+    == [Loss { step: 1, sources: [customer(0)], row, reason: :filtered }]
+}
+
+test "each candidate blames only the first step that stops it" {
+  pipeline = customers([filter("age", :above(int(16))), filter("age", :above(int(17)))])
+  expect outline(losses(pipeline, `{"city": "Leeds"}`))
+    == [(0, customer(2), :filtered), (1, customer(0), :filtered)]
+}
+
+test "a description of the joined table finds only the rows that lead to it" {
+  pipeline = customers([filter("age", :above(int(40))), join("orders", "id", "customer")])
+  expect outline(losses(pipeline, `{"name": "Bo", "order": 12}`)) == [(0, customer(1), :filtered)]
+}
+
+test "a row that's lost after a join names both of its records" {
+  pipeline = customers([join("orders", "id", "customer"), filter("total", :above(int(99)))])
+  expect losses(pipeline, `{"name": "Bo"}`).map(loss => loss.sources)
+    == [[customer(1), order(1)], [customer(1), order(2)]]
+}
+
+test "a join is blamed for a missing, excluding or unwanted partner" {
+  key = json.decode<Record>(`{"customer": null}`)
+  expect outline(losses(orders([join("customers", "customer", "id")]), `{"order": 14}`))
+    == [(0, order(4), :no_partner(key))]
+  expect outline(losses(customers([join("opted_out", "email", "email", :anti)]), `{"id": 2}`))
+    == [(0, customer(1), :excluded_by(Source { table: "opted_out", record: 0 }))]
+  with_orders = customers([join("orders", "id", "customer", :left)])
+  expect outline(losses(with_orders, `{"id": 2, "order": null}`))
+    == [(0, customer(1), :wrong_partners([order(1), order(2)]))]
+}
+
+test "an overwrite is blamed for replacing a value, or for not writing one" {
+  minor = Condition { column: "age", test: :below(int(18)) }
+  pipeline = customers([overwrite("name", :value(:text("hidden")), minor)])
+  expect outline(losses(pipeline, `{"name": "Ann"}`))
+    == [(0, customer(0), :overwritten("name", :text("Ann"), :text("hidden")))]
+  expect outline(losses(pipeline, `{"id": 2, "name": "hidden"}`))
+    == [(0, customer(1), :not_overwritten("name"))]
+}
+
+test "an overwritten key is blamed, and not the join that it misleads" {
+  pipeline = customers([overwrite("city", :value(:text("York"))), join("cities", "city", "city")])
+  expect outline(losses(pipeline, `{"name": "Ann", "region": "West"}`))
+    == [(0, customer(0), :overwritten("city", :text("Leeds"), :text("York")))]
+}
+
+test "an overwrite isn't blamed if a later step restores the value" {
+  pipeline = customers([
+    overwrite("saved", :column("name")),
+    overwrite("name", :value(:null)),
+    overwrite("name", :column("saved")),
+    filter("id", :not_equals(int(1))),
+  ])
+  expect outline(losses(pipeline, `{"name": "Ann"}`)) == [(3, customer(0), :filtered)]
+}
+
+test "a duplicate names the row that replaced it" {
+  expect outline(losses(customers([deduplicate("email", :last)]), `{"name": "Ann"}`))
+    == [(0, customer(0), :replaced_by([customer(3)]))]
+}
+
+test "no step is blamed for a record that never existed" {
+  expect ask(customers([filter("age", :above(int(99)))]), `{"name": "Zed"}`) is :no_source
+}
+
+test "a description can only name the output's columns" {
+  expect ask(customers([:select(["id"])]), `{"name": "Ann"}`) fails Problem.not_in_output("name")
+}
