@@ -33,8 +33,9 @@ pub type Loss = blame.Loss
 pub type Reason = blame.Reason
 
 pub type Answer =
-  | present(List<Record>)  // The output's rows that fit the description.
-  | lost(Report)
+  | present(List<Record>)     // The output's rows that fit the description.
+  | lost(Report)              // Some records could have produced the row.
+  | disconnected(List<Loss>)  // Records hold parts of the description, but don't join into it.
   | no_source
 
 pub data Report { losses: List<Loss> }
@@ -61,6 +62,8 @@ pub fn explain(sources: Tables, pipeline: Pipeline, expected: Record) -> Answer 
     return :present(found.map(row => tables.record_of(plan.output_columns, row.cells)))
   }
 
-  losses = blame.follow(plan, backward.carry(plan, goal))
-  if losses.is_empty() { :no_source } else { :lost(Report { losses }) }
+  losses = blame.follow(plan, backward.whole_trail(plan, goal))
+  if not losses.is_empty() { return :lost(Report { losses }) }
+  parts = blame.follow(plan, backward.partial_trail(plan, goal))
+  if parts.is_empty() { :no_source } else { :disconnected(parts) }
 }

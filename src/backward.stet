@@ -16,23 +16,66 @@ pub fn described(plan: Plan, expected: Record) -> Pattern fails Problem {
   Pattern { needs }
 }
 
-// Returns the pattern for each step's input, and then the one for the output.
-pub fn carry(plan: Plan, goal: Pattern) -> List<Pattern> {
+// What makes a candidate at each point of a pipeline.
+pub data Trail {
+  rows: List<Pattern>,                 // One for each step's input, and then one for the output.
+  joined_records: Map<Size, Pattern>,  // For the table of the join at each of these steps.
+}
+
+// Candidates account for the whole description, alone or with the records that their keys lead to.
+pub fn whole_trail(plan: Plan, goal: Pattern) -> Trail {
+  rows = carry(plan, goal, before_join)
+  var joined_records = Map<Size, Pattern>()
+  for step, stage in plan.stages {
+    :join(lookup) = stage.action else continue
+    width = stage.columns.size
+
+    // A record that only has the key adds nothing to what the rows on the other side show.
+    only_added = List.filled(width, Origin.absent) + lookup.added.map(at => Origin.column(at))
+    joined_records[step] = rows[step + 1].traced(table_origins(lookup, width, :absent))
+      .with_need(rows[step + 1].traced(only_added).evidence())
+  }
+
+  Trail { rows, joined_records }
+}
+
+// Candidates hold their own table's part of the description, wherever their keys lead.
+pub fn partial_trail(plan: Plan, goal: Pattern) -> Trail {
+  rows = carry(plan, goal, before_any_partner)
+  var joined_records = Map<Size, Pattern>()
+  for step, stage in plan.stages {
+    if stage.action is :join(lookup) and lookup.kind != :anti {
+      in_table = rows[step + 1].traced(table_origins(lookup, stage.columns.size, :unknown))
+      joined_records[step] = in_table.with_need(in_table.evidence())
+    }
+  }
+
+  Trail { rows: rows.map(pattern => pattern.with_need(pattern.evidence())), joined_records }
+}
+
+fn carry(
+  plan: Plan,
+  goal: Pattern,
+  through: fn(Lookup, Size, Pattern) -> Pattern,
+) -> List<Pattern> {
   var patterns: List<Pattern> = [goal]
-  for stage in reverse plan.stages { patterns.push(before(stage, patterns[patterns.size - 1])) }
+  for stage in reverse plan.stages {
+    patterns.push(before(stage, patterns[patterns.size - 1], through))
+  }
+
   patterns.reverse()
   patterns
 }
 
 // A step that only drops rows asks nothing more of them here. Whether it keeps one is found out by
 // following that row forward, which is how the step comes to be blamed.
-fn before(stage: Stage, after: Pattern) -> Pattern {
+fn before(stage: Stage, after: Pattern, through: fn(Lookup, Size, Pattern) -> Pattern) -> Pattern {
   width = stage.columns.size
   match stage.action {
     :filter(_) | :rename | :deduplicate(_, _) => after
     :select(kept) => after.traced(kept.map(at => Origin.column(at)))
     :overwrite(write) => before_write(write, width, after)
-    :join(lookup) => before_join(lookup, width, after)
+    :join(lookup) => through(lookup, width, after)
   }
 }
 
@@ -52,6 +95,10 @@ fn before_write(write: Write, width: Size, after: Pattern) -> Pattern {
   }
 
   Pattern { needs: after.needs.map(need => need.traced(unwritten).either(need.traced(written))) }
+}
+
+fn before_any_partner(lookup: Lookup, width: Size, after: Pattern) -> Pattern {
+  after.traced(extended(width, lookup.added.size, :unknown))
 }
 
 // What's needed of the joined table becomes a need for the key of a record that has it.

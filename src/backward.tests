@@ -14,7 +14,7 @@ fn candidates(steps: Str, expected: Str) -> Text {
     ("mayors", Table.from_csv("town,name,party\nParis,Ann,red\nRome,Bo,red\n")),
   ])
   plan = plans.plan(sources, Pipeline.from_json(`{"from": "people", "steps": [` + steps + "]}"))
-  pattern = carry(plan, described(plan, json.decode<Record>(expected)))[0]
+  pattern = whole_trail(plan, described(plan, json.decode<Record>(expected))).rows[0]
   plan.start.rows.filter(row => pattern.fits(row)).map(row => "{row[0]}").join("").replace(`"`, "")
 }
 

@@ -1,5 +1,6 @@
 // Follows candidates forward, and finds the step that loses each one.
 
+import ./backward { Trail }
 import ./engine { Row, Source }
 import ./patterns { Pattern }
 import ./plans { Lookup, Plan, Stage, pick }
@@ -23,19 +24,23 @@ pub type Reason =
   | not_overwritten(column: Text)  // It needed this write, but didn't meet the condition.
   | replaced_by(List<Source>)      // The row made from these records was kept for its key.
 
-// Takes a pattern for each step's input and one for the output. Returns the losses in step order.
-pub fn follow(plan: Plan, wanted: [Pattern]) -> List<Loss> {
+// Returns the losses in step order.
+pub fn follow(plan: Plan, trail: Trail) -> List<Loss> {
   var rows = engine.first_rows(plan), losses = List<Loss>()
   for step, stage in plan.stages {
     passed = engine.apply(stage.action, rows)
     winners = engine.winners_of(stage.action, rows)
-    for at in lost_positions(rows, wanted[step], passed, wanted[step + 1]) {
+    for at in lost_positions(rows, trail.rows[step], passed, trail.rows[step + 1]) {
       losses.push(Loss {
         step,
         sources: rows[at].sources.value,
         row: record_of(stage.columns, rows[at].cells),
         reason: reason_for(stage, rows, at, winners),
       })
+    }
+
+    if stage.action is :join(lookup) and trail.joined_records.get(step) is some(wanted) {
+      losses.append(lost_records(step, lookup, wanted, rows, passed, trail.rows[step + 1]))
     }
 
     rows = passed
@@ -57,6 +62,45 @@ fn lost_positions(rows: [Row], before: Pattern, passed: [Row], after: Pattern) -
   }
 
   lost
+}
+
+// Finds the candidates in a joined table that end up in no row that fits.
+fn lost_records(
+  step: Size,
+  lookup: Lookup,
+  wanted: Pattern,
+  rows: [Row],
+  passed: [Row],
+  after: Pattern,
+) -> List<Loss> {
+  var made_from = List.filled(lookup.table.rows.size, List<Size>())
+  for at, row in passed {
+    // A left join's row gains no source if it has no partner.
+    if row.sources.get(rows[row.parent].sources.size) is some(source) {
+      made_from[source.record].push(at)
+    }
+  }
+
+  var losses = List<Loss>()
+  for record, cells in lookup.table.rows {
+    if not wanted.fits(cells) or made_from[record].any(at => after.fits(passed[at].cells)) {
+      continue
+    }
+
+    partners = made_from[record].flat_map(at => rows[passed[at].parent].sources.value)
+    losses.push(Loss {
+      step,
+      sources: [Source { table: lookup.name, record }],
+      row: record_of(lookup.table.columns, cells),
+      reason: if partners.is_empty() {
+        :no_partner(key_of(lookup.table.columns, cells, lookup.table_key))
+      } else {
+        :wrong_partners(partners)
+      },
+    })
+  }
+
+  losses
 }
 
 fn reason_for(stage: Stage, rows: [Row], at: Size, winners: [Size]) -> Reason {

@@ -34,6 +34,20 @@ pub fn Need.either(take self, other: Need) -> Need {
   self
 }
 
+// Returns a need that's met by a row that holds one of the wanted values itself, and doesn't only
+// count on later steps to supply them.
+pub fn Pattern.evidence(self) -> Need {
+  var evidence = Need {}
+  for need in @needs { evidence = evidence.either(need) }
+  evidence.ways.retain((columns, _) => not columns.is_empty())
+  evidence
+}
+
+pub fn Pattern.with_need(take self, take need: Need) -> Pattern {
+  @needs.push(need)
+  self
+}
+
 // Restates the pattern in terms of where each of its columns comes from.
 pub fn Pattern.traced(self, origins: [Origin]) -> Pattern {
   Pattern { needs: @needs.map(need => need.traced(origins)) }

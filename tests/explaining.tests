@@ -104,3 +104,42 @@ test "no step is blamed for a record that never existed" {
 test "a description can only name the output's columns" {
   expect ask(customers([:select(["id"])]), `{"name": "Ann"}`) fails Problem.not_in_output("name")
 }
+
+test "a joined record that no row asks for is lost at the join" {
+  pipeline = orders([filter("total", :above(int(30))), join("customers", "customer", "id")])
+  expect outline(losses(pipeline, `{"city": "Leeds"}`)) == [
+    (0, order(0), :filtered),
+    (1, customer(0), :no_partner(json.decode<Record>(`{"id": 1}`))),
+    (1, customer(2), :no_partner(json.decode<Record>(`{"id": 3}`))),
+  ]
+}
+
+test "a lost row's partners aren't reported just for having its key" {
+  pipeline = customers([filter("age", :above(int(40))), join("orders", "id", "customer")])
+  expect outline(losses(pipeline, `{"id": 2}`)) == [(0, customer(1), :filtered)]
+}
+
+fn parts(pipeline: Pipeline, expected: Str) -> List<(Size, Source, Reason)> {
+  :disconnected(found) = ask(pipeline, expected) else panic("the parts shouldn't join")
+  outline(found)
+}
+
+test "records that each hold a part of the description blame the join between them" {
+  pipeline = customers([join("cities", "city", "city")])
+  york = Source { table: "cities", record: 1 }
+  expect parts(pipeline, `{"name": "Di", "region": "North"}`) == [
+    (0, customer(3), :no_partner(json.decode<Record>(`{"city": "Hull"}`))),
+    (0, york, :wrong_partners([customer(1)])),
+  ]
+  expect parts(pipeline, `{"name": "Bo", "region": "Nrth"}`)
+    == [(0, customer(1), :wrong_partners([york]))]
+}
+
+test "a key that only the joined table has is found there" {
+  expect parts(customers([join("orders", "id", "customer")]), `{"id": 9}`)
+    == [(0, order(3), :no_partner(json.decode<Record>(`{"customer": 9}`)))]
+}
+
+test "rows that hold nothing of the description aren't candidates" {
+  expect ask(orders([join("customers", "customer", "id")]), `{"name": "Zed"}`) is :no_source
+}
