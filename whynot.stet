@@ -33,9 +33,9 @@ pub type Loss = blame.Loss
 pub type Reason = blame.Reason
 
 pub type Answer =
-  | present(List<Record>)     // The output's rows that fit the description.
-  | lost(Report)              // Some records could have produced the row.
-  | disconnected(List<Loss>)  // Records hold parts of the description, but don't join into it.
+  | present(List<Record>)        // The output's rows that fit the description.
+  | lost(Report)                 // Some records could have produced the row.
+  | partial_matches(List<Loss>)  // Records hold parts of the description, but can't make all of it.
   | no_source
 
 pub data Report { losses: List<Loss> }
@@ -65,5 +65,5 @@ pub fn explain(sources: Tables, pipeline: Pipeline, expected: Record) -> Answer 
   losses = blame.follow(plan, backward.whole_trail(plan, goal))
   if not losses.is_empty() { return :lost(Report { losses }) }
   parts = blame.follow(plan, backward.partial_trail(plan, goal))
-  if parts.is_empty() { :no_source } else { :disconnected(parts) }
+  if parts.is_empty() { :no_source } else { :partial_matches(parts) }
 }

@@ -18,6 +18,7 @@ pub fn described(plan: Plan, expected: Record) -> Pattern fails Problem {
 
 // What makes a candidate at each point of a pipeline.
 pub data Trail {
+  is_whole: Bool,
   rows: List<Pattern>,                 // One for each step's input, and then one for the output.
   joined_records: Map<Size, Pattern>,  // For the table of the join at each of these steps.
 }
@@ -29,14 +30,14 @@ pub fn whole_trail(plan: Plan, goal: Pattern) -> Trail {
   for step, stage in plan.stages {
     :join(lookup) = stage.action else continue
     width = stage.columns.size
+    origins = table_origins(lookup, width, :absent)
 
     // A record that only has the key adds nothing to what the rows on the other side show.
-    only_added = List.filled(width, Origin.absent) + lookup.added.map(at => Origin.column(at))
-    joined_records[step] = rows[step + 1].traced(table_origins(lookup, width, :absent))
-      .with_need(rows[step + 1].traced(only_added).evidence())
+    evidence = reading_past(rows[step + 1].evidence(), width).traced(origins)
+    joined_records[step] = rows[step + 1].traced(origins).with_need(evidence)
   }
 
-  Trail { rows, joined_records }
+  Trail { is_whole: true, rows, joined_records }
 }
 
 // Candidates hold their own table's part of the description, wherever their keys lead.
@@ -50,7 +51,8 @@ pub fn partial_trail(plan: Plan, goal: Pattern) -> Trail {
     }
   }
 
-  Trail { rows: rows.map(pattern => pattern.with_need(pattern.evidence())), joined_records }
+  with_evidence = rows.map(pattern => pattern.with_need(pattern.evidence()))
+  Trail { is_whole: false, rows: with_evidence, joined_records }
 }
 
 fn carry(
@@ -150,7 +152,7 @@ fn reading_past(need: Need, width: Size) -> Need {
 
 // The origins of a joined row's columns in the joined table, which has the key and the added
 // columns. The others come from `elsewhere`.
-fn table_origins(lookup: Lookup, width: Size, elsewhere: Origin) -> List<Origin> {
+pub fn table_origins(lookup: Lookup, width: Size, elsewhere: Origin) -> List<Origin> {
   var origins = List.filled(width, elsewhere) + lookup.added.map(at => Origin.column(at))
   for at, column in lookup.row_key { origins[column] = :column(lookup.table_key[at]) }
   origins

@@ -1,8 +1,8 @@
 // Follows candidates forward, and finds the step that loses each one.
 
 import ./backward { Trail }
+import ./candidates { Finder }
 import ./engine { Row, Source }
-import ./patterns { Pattern }
 import ./plans { Lookup, Plan, Stage, pick }
 import ./tables { record_of }
 import ./values { Record, Value }
@@ -26,68 +26,74 @@ pub type Reason =
 
 // Returns the losses in step order.
 pub fn follow(plan: Plan, trail: Trail) -> List<Loss> {
-  var rows = engine.first_rows(plan), losses = List<Loss>()
+  var finder = Finder.new(plan, trail), losses = List<Loss>()
+  var input = marked(edit finder, 0, engine.first_rows(plan))
   for step, stage in plan.stages {
-    passed = engine.apply(stage.action, rows)
-    winners = engine.winners_of(stage.action, rows)
-    for at in lost_positions(rows, trail.rows[step], passed, trail.rows[step + 1]) {
-      losses.push(Loss {
-        step,
-        sources: rows[at].sources.value,
-        row: record_of(stage.columns, rows[at].cells),
-        reason: reason_for(stage, rows, at, winners),
-      })
+    output = marked(edit finder, step + 1, engine.apply(stage.action, input.rows))
+    losses.append(lost_rows(step, stage, input, output))
+    if stage.action is :join(lookup) {
+      losses.append(lost_records(step, lookup, finder.mark_records(step, lookup), input, output))
     }
 
-    if stage.action is :join(lookup) and trail.joined_records.get(step) is some(wanted) {
-      losses.append(lost_records(step, lookup, wanted, rows, passed, trail.rows[step + 1]))
-    }
-
-    rows = passed
+    input = output
   }
 
   losses
 }
 
-// Finds the rows that fit when a step receives them, and that it makes into nothing that fits.
-fn lost_positions(rows: [Row], before: Pattern, passed: [Row], after: Pattern) -> List<Size> {
-  var survives = List.filled(rows.size, false)
-  for row in passed {
-    if after.fits(row.cells) { survives[row.parent] = true }
+// The rows between two steps.
+data Marked { rows: List<Row>, is_candidate: List<Bool> }
+
+fn marked(edit finder: Finder, step: Size, take rows: List<Row>) -> Marked {
+  is_candidate = finder.mark_rows(step, rows)
+  Marked { rows, is_candidate }
+}
+
+fn lost_rows(step: Size, stage: Stage, input: Marked, output: Marked) -> List<Loss> {
+  winners = engine.winners_of(stage.action, input.rows)
+  lost_positions(input, output).map(at => Loss {
+    step,
+    sources: input.rows[at].sources.value,
+    row: record_of(stage.columns, input.rows[at].cells),
+    reason: reason_for(stage, input.rows, at, winners),
+  })
+}
+
+// Finds the candidates that a step makes into no candidate.
+fn lost_positions(input: Marked, output: Marked) -> List<Size> {
+  var survives = List.filled(input.rows.size, false)
+  for at, row in output.rows {
+    if output.is_candidate[at] { survives[row.parent] = true }
   }
 
   var lost = List<Size>()
-  for at, row in rows {
-    if not survives[at] and before.fits(row.cells) { lost.push(at) }
+  for at in 0..input.rows.size {
+    if input.is_candidate[at] and not survives[at] { lost.push(at) }
   }
 
   lost
 }
 
-// Finds the candidates in a joined table that end up in no row that fits.
+// Does the same for the candidates in a joined table.
 fn lost_records(
   step: Size,
   lookup: Lookup,
-  wanted: Pattern,
-  rows: [Row],
-  passed: [Row],
-  after: Pattern,
+  is_candidate: [Bool],
+  input: Marked,
+  output: Marked,
 ) -> List<Loss> {
   var made_from = List.filled(lookup.table.rows.size, List<Size>())
-  for at, row in passed {
+  for at, row in output.rows {
     // A left join's row gains no source if it has no partner.
-    if row.sources.get(rows[row.parent].sources.size) is some(source) {
+    if row.sources.get(input.rows[row.parent].sources.size) is some(source) {
       made_from[source.record].push(at)
     }
   }
 
   var losses = List<Loss>()
   for record, cells in lookup.table.rows {
-    if not wanted.fits(cells) or made_from[record].any(at => after.fits(passed[at].cells)) {
-      continue
-    }
-
-    partners = made_from[record].flat_map(at => rows[passed[at].parent].sources.value)
+    if not is_candidate[record] or made_from[record].any(at => output.is_candidate[at]) { continue }
+    partners = made_from[record].flat_map(at => input.rows[output.rows[at].parent].sources.value)
     losses.push(Loss {
       step,
       sources: [Source { table: lookup.name, record }],

@@ -24,6 +24,32 @@ pub fn Need.is_met_by(self, cells: [Value]) -> Bool {
   @ways.any((columns, accepted) => accepted.has(pick(cells, columns)))
 }
 
+// A row that a step might receive. A column is none if it has no value that can be counted on.
+pub type Guess = List<Value?>
+
+pub fn Pattern.fits_guess(self, row: Guess) -> Bool {
+  @needs.all(need => {
+    need.ways.any(
+      (columns, accepted) => pick_known(row, columns) is some(key) and accepted.has(key)
+    )
+  })
+}
+
+pub fn pick_known(row: Guess, columns: [Size]) -> List<Value>? {
+  var picked = List<Value>()
+  for at in columns { picked.push(try row[at]) }
+  picked
+}
+
+pub fn Pattern.columns_read(self) -> Set<Size> {
+  var found = Set<Size>()
+  for need in @needs {
+    for columns, _ in need.ways { found.extend(columns) }
+  }
+
+  found
+}
+
 pub fn Need.accept(edit self, columns: [Size], take values: List<Value>) {
   @ways.get_or_insert(copy columns, Set()).add(values)
 }

@@ -1,5 +1,5 @@
 import json
-import whynot { Answer, Condition, Loss, Pipeline, Problem, Reason, Record, Source, int }
+import whynot { Answer, Condition, Join, Loss, Pipeline, Problem, Reason, Record, Source, int }
 import ./shop { customers, deduplicate, filter, join, orders, overwrite, shop }
 
 fn ask(pipeline: Pipeline, expected: Str) -> Answer {
@@ -120,7 +120,7 @@ test "a lost row's partners aren't reported just for having its key" {
 }
 
 fn parts(pipeline: Pipeline, expected: Str) -> List<(Size, Source, Reason)> {
-  :disconnected(found) = ask(pipeline, expected) else panic("the parts shouldn't join")
+  :partial_matches(found) = ask(pipeline, expected) else panic("the parts shouldn't join")
   outline(found)
 }
 
@@ -142,4 +142,16 @@ test "a key that only the joined table has is found there" {
 
 test "rows that hold nothing of the description aren't candidates" {
   expect ask(orders([join("customers", "customer", "id")]), `{"name": "Zed"}`) is :no_source
+}
+
+test "a row isn't a candidate if it needs one overwrite both to happen and not to" {
+  pipeline = customers([overwrite("age", :value(int(0))), overwrite("years", :column("age"))])
+  expect ask(pipeline, `{"name": "Ann", "age": 0, "years": 17}`) is :partial_matches(_)
+}
+
+test "a joined record is a candidate if its key and another column lead on to the description" {
+  relatives = Join { table: "customers", on: [("customer", "id"), ("city", "city")], prefix: "x_" }
+  pipeline = orders([join("customers", "customer", "id"), :join(relatives)])
+  expect losses(pipeline, `{"x_name": "Cy"}`).map(loss => (loss.step, loss.sources[0]))
+    == [(0, customer(2)), (1, customer(2))]
 }

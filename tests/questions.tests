@@ -1,0 +1,91 @@
+// Makes small, valid questions at random. There are few values, so that keys often collide.
+
+import random { Rng }
+import whynot {
+  Condition, Deduplicate, Join, JoinKind, Keep, Operand, Overwrite, Pipeline, Record, Step, Table,
+  Tables, Test, Value, int,
+}
+
+pub data Question { sources: Tables, pipeline: Pipeline, expected: Record }
+
+// The pipeline starts with "main", and only joins the other tables.
+pub fn question(edit rng: Rng) -> Question {
+  var sources = Tables()
+  for name in ["main", "one", "two"] {
+    rows = List.filled_by(rng.below(9), _ => List.filled_by(3, _ => value(edit rng)))
+    sources[name] = Table.new(["a", "b", "c"], rows)
+  }
+
+  var columns: List<Text> = ["a", "b", "c"]
+  steps = List.filled_by(1 + rng.below(6), at => step(edit rng, edit columns, "s{at}"))
+  var expected = Record()
+  for _ in 0..=rng.below(3) { expected[one(edit rng, columns)] = value(edit rng) }
+  Question { sources, pipeline: Pipeline { from: "main", steps }, expected }
+}
+
+fn one<T: Copy + Owned>(edit rng: Rng, choices: [T]) -> T { choices[rng.below(choices.size)] }
+
+fn value(edit rng: Rng) -> Value {
+  match rng.below(12) {
+    0 => :null
+    1 => :text(one(edit rng, ["x", "xy"]))
+    2 => int(rng.below(9))
+    else => int(rng.below(3))
+  }
+}
+
+fn condition(edit rng: Rng, columns: [Text]) -> Condition {
+  a = value(edit rng)
+  b = value(edit rng)
+  tests: List<Test> = [
+    :equals(a),
+    :not_equals(a),
+    :one_of([a, b]),
+    :none_of([a, b]),
+    :at_least(a),
+    :above(a),
+    :at_most(a),
+    :below(a),
+    :contains("y"),
+    :starts_with("x"),
+  ]
+  Condition { column: one(edit rng, columns), test: one(edit rng, tests) }
+}
+
+// Updates `columns` to those that the step leaves. `fresh` is a name that isn't in use.
+fn step(edit rng: Rng, edit columns: List<Text>, fresh: Text) -> Step {
+  match rng.below(13) {
+    0..=2 => :filter(condition(edit rng, columns))
+    3 => :filter_any(List.filled_by(1 + rng.below(2), _ => condition(edit rng, columns)))
+    4 => :rename(replace(edit columns[rng.below(columns.size)], fresh), fresh)
+    5 => {
+      rng.shuffle(edit columns)
+      columns.truncate(max(columns.size - 1, 1))
+      :select(columns)
+    }
+    6..=7 => {
+      to: Operand = if rng.below(2) == 0 {
+        :value(value(edit rng))
+      } else {
+        :column(one(edit rng, columns))
+      }
+
+      when = if rng.below(3) > 0 { some(condition(edit rng, columns)) } else { none }
+      column = one(edit rng, columns + [fresh])
+      columns.push_unique(column)
+      :overwrite(Overwrite { column, to, when })
+    }
+    8..=10 => {
+      var on: List<(Text, Text)> = [(one(edit rng, columns), "a")]
+      if rng.below(4) == 0 { on.push((one(edit rng, columns), "b")) }
+      kind = one(edit rng, JoinKind.all)
+      if kind != :anti and on.size == 1 { columns.push("{fresh}b") }
+      if kind != :anti { columns.push("{fresh}c") }
+      :join(Join { table: one(edit rng, ["one", "two"]), on, kind, prefix: fresh })
+    }
+    else => {
+      key = List.filled_by(1 + rng.below(2), _ => one(edit rng, columns))
+      :deduplicate(Deduplicate { key, keep: one(edit rng, Keep.all) })
+    }
+  }
+}
