@@ -7,6 +7,7 @@ import ./src/blame
 import ./src/engine
 import ./src/plans
 import ./src/steps
+import ./src/suggestions
 import ./src/tables
 import ./src/values
 
@@ -31,6 +32,7 @@ pub type Problem = plans.Problem
 pub type Source = engine.Source
 pub type Loss = blame.Loss
 pub type Reason = blame.Reason
+pub type Suggestion = suggestions.Suggestion
 
 pub type Answer =
   | present(List<Record>)        // The output's rows that fit the description.
@@ -38,7 +40,7 @@ pub type Answer =
   | partial_matches(List<Loss>)  // Records hold parts of the description, but can't make all of it.
   | no_source
 
-pub data Report { losses: List<Loss> }
+pub data Report { losses: List<Loss>, suggestions: List<Suggestion> }
 
 pub fn int(number: Int) -> Value { values.int(number) }
 
@@ -57,13 +59,18 @@ pub fn run(sources: Tables, pipeline: Pipeline) -> Table fails Problem {
 pub fn explain(sources: Tables, pipeline: Pipeline, expected: Record) -> Answer fails Problem {
   plan = plans.plan(sources, pipeline)
   goal = backward.described(plan, expected)
-  found = engine.output(plan).filter(row => goal.fits(row.cells))
+  output = engine.output(plan)
+  found = output.filter(row => goal.fits(row.cells))
   if not found.is_empty() {
     return :present(found.map(row => tables.record_of(plan.output_columns, row.cells)))
   }
 
   losses = blame.follow(plan, backward.whole_trail(plan, goal))
-  if not losses.is_empty() { return :lost(Report { losses }) }
+  if not losses.is_empty() {
+    question = suggestions.Question { sources, pipeline, goal, output }
+    return :lost(Report { losses, suggestions: suggestions.suggest(question, plan, losses) })
+  }
+
   parts = blame.follow(plan, backward.partial_trail(plan, goal))
   if parts.is_empty() { :no_source } else { :partial_matches(parts) }
 }

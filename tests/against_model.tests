@@ -1,5 +1,5 @@
 import random
-import whynot { Loss, Source }
+import whynot { Condition, Loss, Pipeline, Record, Source, Step, Test, Value }
 import ./model { Line, children, could_become, is_described, lines_before }
 import ./questions { Question, question }
 
@@ -153,4 +153,65 @@ test "a joined record that could supply the whole description is followed too" (
       }
     }
   }
+}
+
+test "a filter gets a suggestion just if one works, and it's the smallest and counted right" (
+  seed: u64,
+) {
+  for asked in questions_from(seed) {
+    :lost(report) = whynot.explain(asked.sources, asked.pipeline, asked.expected) else continue
+    expect report.suggestions.all(suggestion => asked.pipeline.steps[suggestion.step] is :filter(_))
+    for position, step in asked.pipeline.steps {
+      :filter(condition) = step else continue
+      working = report.losses
+        .filter(loss => loss.step == position)
+        .map(loss => with_step(asked, position, letting_in(condition, loss.row[condition.column])))
+        .filter(
+          changed => model.output(asked.sources, changed)
+            .any(row => is_described(row, asked.expected))
+        )
+      offered = report.suggestions.filter(suggestion => suggestion.step == position)
+      expect offered.size == min(working.size, 1)
+
+      suggestion = offered.first() else continue
+      changed = suggestion.applied_to(asked.pipeline)
+      let_past = lines_before(asked.sources, changed, position + 1)
+      others = working.map(other => lines_before(asked.sources, other, position + 1))
+      expect others.has(let_past) and others.all(other => other.size >= let_past.size)
+      expect lines_before(asked.sources, asked.pipeline, position + 1)
+        .all(line => let_past.has(line))
+
+      before = model.output(asked.sources, asked.pipeline)
+      after = model.output(asked.sources, changed)
+      added = without(after, before)
+      expect suggestion.expected_rows == added.count(row => is_described(row, asked.expected))
+      expect suggestion.other_rows == added.count(row => not is_described(row, asked.expected))
+      expect suggestion.displaced_rows == without(before, after).size
+    }
+  }
+}
+
+// Keeps what the condition did and the value, and for a bound, everything between the two.
+fn letting_in(condition: Condition, value: Value) -> Step {
+  extra: Test = match condition.test {
+    :at_least(bound) | :above(bound) if bound.compare(value) is not none => :at_least(value)
+    :at_most(bound) | :below(bound) if bound.compare(value) is not none => :at_most(value)
+    else => :equals(value)
+  }
+
+  :filter_any([condition, Condition { ..condition, test: extra }])
+}
+
+fn with_step(asked: Question, position: Int, step: Step) -> Pipeline {
+  var changed = copy asked.pipeline
+  changed.steps[position] = step
+  changed
+}
+
+fn without(take rows: List<Record>, others: [Record]) -> List<Record> {
+  for other in others {
+    if rows.find(other) is some(at) { _ = rows.remove(at) }
+  }
+
+  rows
 }
