@@ -2,6 +2,7 @@
 
 pub module
 
+import ./src/answers
 import ./src/backward
 import ./src/blame
 import ./src/engine
@@ -29,18 +30,13 @@ pub type Deduplicate = steps.Deduplicate
 pub type Keep = steps.Keep
 pub type Problem = plans.Problem
 
+pub type Answer = answers.Answer
+pub type Report = answers.Report
+pub type Search = blame.Search
 pub type Source = engine.Source
 pub type Loss = blame.Loss
 pub type Reason = blame.Reason
 pub type Suggestion = suggestions.Suggestion
-
-pub type Answer =
-  | present(List<Record>)        // The output's rows that fit the description.
-  | lost(Report)                 // Some records could have produced the row.
-  | partial_matches(List<Loss>)  // Records hold parts of the description, but can't make all of it.
-  | no_source
-
-pub data Report { losses: List<Loss>, suggestions: List<Suggestion> }
 
 pub fn int(number: Int) -> Value { values.int(number) }
 
@@ -71,6 +67,7 @@ pub fn explain(sources: Tables, pipeline: Pipeline, expected: Record) -> Answer 
     return :lost(Report { losses, suggestions: suggestions.suggest(question, plan, losses) })
   }
 
-  parts = blame.follow(plan, backward.partial_trail(plan, goal))
-  if parts.is_empty() { :no_source } else { :partial_matches(parts) }
+  partial = backward.partial_trail(plan, goal)
+  parts = blame.follow(plan, partial)
+  if parts.is_empty() { :no_source(blame.searches(plan, partial)) } else { :partial_matches(parts) }
 }

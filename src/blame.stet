@@ -3,8 +3,9 @@
 import ./backward { Trail }
 import ./candidates { Finder }
 import ./engine { Row, Source }
+import ./patterns { Pattern }
 import ./plans { Lookup, Plan, Stage, pick }
-import ./tables { record_of }
+import ./tables { Table, record_of }
 import ./values { Record, Value }
 
 // A candidate that a step received, and didn't pass on as described.
@@ -137,4 +138,32 @@ fn join_reason(lookup: Lookup, columns: [Text], cells: [Value]) -> Reason {
 
 fn key_of(columns: [Text], cells: [Value], key: [Size]) -> Record {
   record_of(key.map(at => columns[at]), pick(cells, key))
+}
+
+// A source column in which a described value was looked for, and how many records have it there.
+pub data Search { table: Text, column: Text, value: Value, matches: Size }
+
+pub fn searches(plan: Plan, partial: Trail) -> List<Search> {
+  require not partial.is_whole
+
+  var found = searches_in(plan.from, plan.start, partial.rows[0])
+  for step, pattern in partial.joined_records {
+    :join(lookup) = plan.stages[step].action else panic("only a join has a table")
+    found.append(searches_in(lookup.name, lookup.table, pattern))
+  }
+
+  found
+}
+
+fn searches_in(name: Text, table: Table, pattern: Pattern) -> List<Search> {
+  var found = List<Search>()
+  for columns, accepted in pattern.evidence().ways {
+    [at] = columns else panic("only a key has several columns, and a partial trail has no keys")
+    for values in accepted {
+      matches = table.rows.count(row => row[at] == values[0])
+      found.push(Search { table: name, column: table.columns[at], value: values[0], matches })
+    }
+  }
+
+  found
 }

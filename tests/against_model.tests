@@ -13,7 +13,7 @@ fn losses(asked: Question) -> List<Loss> {
   match whynot.explain(asked.sources, asked.pipeline, asked.expected) {
     :lost(report) => report.losses
     :partial_matches(parts) => parts
-    :present(_) | :no_source => []
+    :present(_) | :no_source(_) => []
   }
 }
 

@@ -98,7 +98,7 @@ test "a duplicate names the row that replaced it" {
 }
 
 test "no step is blamed for a record that never existed" {
-  expect ask(customers([filter("age", :above(int(99)))]), `{"name": "Zed"}`) is :no_source
+  expect ask(customers([filter("age", :above(int(99)))]), `{"name": "Zed"}`) is :no_source(_)
 }
 
 test "a description can only name the output's columns" {
@@ -141,7 +141,7 @@ test "a key that only the joined table has is found there" {
 }
 
 test "rows that hold nothing of the description aren't candidates" {
-  expect ask(orders([join("customers", "customer", "id")]), `{"name": "Zed"}`) is :no_source
+  expect ask(orders([join("customers", "customer", "id")]), `{"name": "Zed"}`) is :no_source(_)
 }
 
 test "a row isn't a candidate if it needs one overwrite both to happen and not to" {

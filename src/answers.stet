@@ -1,0 +1,125 @@
+// What a question's answer can be, and how it's put into words.
+
+import json { Json }
+import ./blame { Loss, Reason, Search }
+import ./engine { Source }
+import ./steps { Condition, Pipeline, Step, Test }
+import ./suggestions { Suggestion }
+import ./values { Record }
+
+pub type Answer =
+  // The output's rows that fit the description.
+  | present(List<Record>)
+  // Some records could have produced the row.
+  | lost(Report)
+  // None could, but these hold their own table's part of the description.
+  | partial_matches(List<Loss>)
+  // No record holds its table's part. This is where the described values were looked for.
+  | no_source(List<Search>)
+
+pub data Report { losses: List<Loss>, suggestions: List<Suggestion> }
+
+pub Answer is Json
+
+// Returns the answer as lines for a person to read. It takes the pipeline that was asked about.
+pub fn Answer.describe(self, pipeline: Pipeline) -> Text {
+  lines: List<Text> = match self {
+    :present(rows) => ["Present in the output:"] + rows.map(row => "  {json.encode(row)}")
+    :lost(report) => ["Missing from the output."]
+      + loss_lines(report.losses, pipeline)
+      + report.suggestions.flat_map(suggestion_lines)
+    :partial_matches(losses) =>
+      ["No records add up to that row, but these hold parts of it."] + loss_lines(losses, pipeline)
+    :no_source(searches) =>
+      ["No source record could have produced that row."] + searches.map(search_line)
+  }
+
+  lines.join("\n")
+}
+
+fn loss_lines(losses: [Loss], pipeline: Pipeline) -> List<Text> {
+  var lines = List<Text>()
+  for at, loss in losses {
+    if at == 0 or losses[at - 1].step != loss.step {
+      lines.push("Lost at steps[{loss.step}], {step_text(pipeline.steps[loss.step])}:")
+    }
+
+    lines.push("  {sources_text(loss.sources)} {json.encode(loss.row)}")
+    lines.push("    {reason_text(loss.reason)}")
+  }
+
+  lines
+}
+
+fn suggestion_lines(suggestion: Suggestion) -> List<Text> {
+  others = suggestion.other_rows.with_noun("other row", "other rows")
+  displaced = suggestion.displaced_rows.with_noun("row", "rows")
+  ending = if suggestion.displaced_rows > 0 { ", and pushes out {displaced}" } else { "" }
+  [
+    "Change steps[{suggestion.step}] to {step_text(suggestion.replacement)}:",
+    "  a rerun produces the row, and admits {others}{ending}",
+  ]
+}
+
+fn search_line(search: Search) -> Text {
+  found = search.matches.with_noun("record", "records")
+  "  {search.table} has {found} where {search.column} = {search.value}"
+}
+
+fn reason_text(reason: Reason) -> Text {
+  match reason {
+    :filtered => "doesn't pass"
+    :no_partner(key) => "has no partner for {json.encode(key)}"
+    :wrong_partners(partners) =>
+      "doesn't fit the description once joined to {sources_text(partners)}"
+    :excluded_by(source) => "is excluded by {sources_text([source])}"
+    :overwritten(column, old_value, new_value) =>
+      "has its {column} changed from {old_value} to {new_value}"
+    :not_overwritten(column) => "doesn't meet the condition, so its {column} isn't written"
+    :replaced_by(winner) => "is replaced by {sources_text(winner)}"
+  }
+}
+
+fn sources_text(sources: [Source]) -> Text {
+  sources.map(source => "{source.table}[{source.record}]").join(", ")
+}
+
+fn step_text(step: Step) -> Text {
+  match step {
+    :filter(condition) => "filter {condition_text(condition)}"
+    :filter_any([]) => "filter out everything"
+    :filter_any(conditions) => "filter {conditions.map(condition_text).join(" or ")}"
+    :rename(from, to) => "rename {from} to {to}"
+    :select(names) => "select {names.join(", ")}"
+    :join(join) => {
+      key = join.on.map(((ours, theirs)) => "{ours} = {join.table}.{theirs}").join(" and ")
+      "{join.kind.name} join with {join.table} on {if key.is_empty() { "any row" } else { key[..] }}"
+    }
+    :overwrite(overwrite) => {
+      to = match overwrite.to {
+        :value(value) => "{value}"
+        :column(name) => name
+      }
+
+      when = overwrite.when.map(condition => " when {condition_text(condition)}") else ""
+      "overwrite {overwrite.column} with {to}{when}"
+    }
+    :deduplicate(rule) => "keep the {rule.keep.name} row for each {rule.key.join(", ")}"
+  }
+}
+
+fn condition_text(condition: Condition) -> Text { "{condition.column} {test_text(condition.test)}" }
+
+table test_text(test: Test) -> Text {
+  :equals(value)       => "= {value}"
+  :not_equals(value)   => "!= {value}"
+  :one_of(listed)      => "in {json.encode(listed)}"
+  :none_of([])         => "is anything"
+  :none_of(listed)     => "not in {json.encode(listed)}"
+  :at_least(bound)     => ">= {bound}"
+  :above(bound)        => "> {bound}"
+  :at_most(bound)      => "<= {bound}"
+  :below(bound)        => "< {bound}"
+  :contains(part)      => "contains {json.quote(part)}"
+  :starts_with(prefix) => "starts with {json.quote(prefix)}"
+}
