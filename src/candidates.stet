@@ -56,7 +56,12 @@ fn Finder.can_become(edit self, step: Size, take row: Guess) -> Bool {
   }
 
   if @settled.get((step, row)) is some(answer) { return answer }
-  answer = @outcomes(step, row).any(next => @can_become(step + 1, next))
+  var answer = false
+  for next in take @outcomes(step, row) {
+    // allow(may-not-terminate): Each call is for a later step, so the pipeline limits the depth.
+    answer = answer or @can_become(step + 1, next)
+  }
+
   @settled[(step, row)] = answer
   answer
 }

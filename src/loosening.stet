@@ -1,7 +1,7 @@
 // The changes that would each just let one value past a simple filter.
 
 import ./spans { Span }
-import ./steps { Condition, Step, Test }
+import ./steps { Condition, Matcher, Step, Test }
 import ./values { Value }
 
 // Returns tests of which one passes the value, and one passes anything that this test does.
@@ -30,7 +30,8 @@ fn moves_bound(test: Test, value: Value) -> Bool {
 
 // The changes to one filter, numbered with the new bounds first and then the exceptions.
 pub type Changes {
-  condition: Condition,
+  column: Text,
+  matcher: Matcher,
   bounds: List<Value>,  // The nearest is first, so each passes all that the ones before it do.
   exceptions: Map<Value, Size>,  // With each one's position among the exceptions.
 }
@@ -48,15 +49,15 @@ pub fn Changes.new(condition: Condition, rejected: [Value]) -> Changes {
 
   bounds.sort_with((a, b) => a.compare(b) == -1)
   if condition.test is :at_least(_) | :above(_) { bounds.reverse() }
-  Changes { condition, bounds, exceptions }
+  Changes { column: condition.column, matcher: Matcher.new(condition.test), bounds, exceptions }
 }
 
 pub fn Changes.count(self) -> Size { @bounds.size + @exceptions.size }
 
 // Returns the changes under which the filter passes this value.
 pub fn Changes.passing(self, value: Value) -> Span? {
-  test = @condition.test
-  if test.passes(value) { return Span { start: 0, end: @count() } }
+  test = @matcher.test
+  if @matcher.passes(value) { return Span { start: 0, end: @count() } }
   if not moves_bound(test, value) {
     start = @bounds.size + try @exceptions.get(value)
     return Span { start, end: start + 1 }
@@ -69,6 +70,6 @@ pub fn Changes.passing(self, value: Value) -> Span? {
 // Returns the step that takes the filter's place.
 pub fn Changes.replacement(self, change: Size) -> Step {
   value = @bounds.get(change) else @exceptions.keys()[change - @bounds.size]
-  conditions = loosened(@condition.test, value).map(test => Condition { ..@condition, test })
+  conditions = loosened(@matcher.test, value).map(test => Condition { column: @column, test })
   if conditions is [only] { :filter(only) } else { :filter_any(conditions) }
 }

@@ -1,7 +1,7 @@
 // Checks a pipeline's names against its tables, and turns them into positions.
 
 import json
-import ./steps { Condition, Join, JoinKind, Keep, Overwrite, Pipeline, Step, Test }
+import ./steps { Condition, Join, JoinKind, Keep, Matcher, Overwrite, Pipeline, Step }
 import ./tables { Table }
 import ./values { Value }
 
@@ -38,9 +38,9 @@ pub type Action =
   | overwrite(Write)
   | deduplicate(key: List<Size>, keep: Keep)
 
-pub data Check { column: Size, test: Test }
+pub data Check { column: Size, matcher: Matcher }
 
-pub fn Check.passes(self, cells: [Value]) -> Bool { @test.passes(cells[@column]) }
+pub fn Check.passes(self, cells: [Value]) -> Bool { @matcher.passes(cells[@column]) }
 
 // A new column's position is just past the end of the row.
 pub data Write { name: Text, column: Size, to: Input, when: Check? }
@@ -122,7 +122,7 @@ fn Layout.position(self, name: Text) -> Size {
 }
 
 fn Layout.check(self, condition: Condition) -> Check {
-  Check { column: @position(condition.column), test: condition.test }
+  Check { column: @position(condition.column), matcher: Matcher.new(condition.test) }
 }
 
 fn Layout.write(self, overwrite: Overwrite) -> Write {

@@ -77,3 +77,19 @@ pub fn Test.passes(self, value: Value) -> Bool {
     :starts_with(prefix) => value is :text(words) and words.starts_with(prefix)
   }
 }
+
+// A test that's ready to be run on many values, however long its list is.
+pub type Matcher { pub readonly test: Test, listed: Set<Value> }
+
+pub fn Matcher.new(take test: Test) -> Matcher {
+  listed = if test is :one_of(all) | :none_of(all) { Set.of(all) } else { Set<Value>() }
+  Matcher { test, listed }
+}
+
+pub fn Matcher.passes(self, value: Value) -> Bool {
+  match @test {
+    :one_of(_) => @listed.has(value)
+    :none_of(_) => not @listed.has(value)
+    else => @test.passes(value)
+  }
+}

@@ -155,3 +155,9 @@ test "a joined record is a candidate if its key and another column lead on to th
   expect losses(pipeline, `{"x_name": "Cy"}`).map(loss => (loss.step, loss.sources[0]))
     == [(0, customer(2)), (1, customer(2))]
 }
+
+test "a candidate is followed through thousands of overwrites" {
+  steps = List.filled_by(3000, at => overwrite("age", :value(int(at % 7))))
+  expect losses(customers(steps + [filter("id", :above(int(1)))]), `{"id": 1, "age": 3}`)[0].step
+    == 3000
+}

@@ -1,0 +1,79 @@
+// Asks about a large export, in the ways that would be slow if any part took quadratic time. An
+// argument sets the number of orders.
+
+import whynot {
+  Answer, Condition, Deduplicate, Join, Overwrite, Pipeline, Record, Table, Tables, Value, int,
+}
+
+fn shop(orders: Size) -> Tables {
+  customers = orders / 10
+  customer_rows: List<List<Value>> = List.filled_by(customers, id => {
+    [int(id), :text("Customer {id}"), :text(if id % 2 == 0 { "North" } else { "South" })]
+  })
+
+  // Each order has a total of its own, and the cancelled ones are the first half.
+  order_rows: List<List<Value>> = List.filled_by(orders, id => {
+    [
+      int(id),
+      int(id % customers),
+      int(id),
+      :text(if id < orders / 2 { "cancelled" } else { "paid" }),
+    ]
+  })
+
+  Map.of_pairs([
+    ("customers", Table.new(["id", "name", "region"], customer_rows)),
+    ("orders", Table.new(["order", "customer", "total", "status"], order_rows)),
+  ])
+}
+
+// Exports each customer's last order, out of those in the dearer half.
+fn last_orders(orders: Size) -> Pipeline {
+  Pipeline {
+    from: "orders",
+    steps: [
+      :filter(Condition { column: "total", test: :at_least(int(orders / 2)) }),
+      :join(Join { table: "customers", on: [("customer", "id")] }),
+      :overwrite(Overwrite { column: "amount", to: :column("total") }),
+      :deduplicate(Deduplicate { key: ["customer"], keep: :last }),
+      :rename("name", "buyer"),
+      :select(["order", "buyer", "region", "amount", "status"]),
+    ],
+  }
+}
+
+fn ask(sources: Tables, pipeline: Pipeline, expected: [(Text, Value)]) -> Answer {
+  started = Clock.monotonic()
+  answer = whynot.explain(sources, pipeline, Map.of_pairs(copy expected))
+  Console.print("{expected} took {(Clock.monotonic() - started).ms()} ms")
+  answer
+}
+
+fn main() -> u8 {
+  orders = Size(Env.args().first()?.to_int() else 200_000)
+  sources = shop(orders)
+  pipeline = last_orders(orders)
+  var keeping_first = copy pipeline
+  keeping_first.steps[3] = :deduplicate(Deduplicate { key: ["customer"], keep: :first })
+  var by_list = copy pipeline
+  listed = List.filled_by(orders / 2, at => int(orders / 2 + at))
+  by_list.steps[0] = :filter(Condition { column: "order", test: :one_of(listed) })
+  cancelled = ("status", Value.text("cancelled"))
+  in_north = ("region", Value.text("North"))
+
+  results = [
+    ask(sources, pipeline, [in_north]) is :present(rows) and rows.size == orders / 20,
+    ask(sources, pipeline, [("buyer", :text("Nobody"))]) is :no_source(_),
+    ask(sources, pipeline, [("order", int(1)), in_north]) is :partial_matches(_),
+    // Each cancelled order gives a different bound to try, and none of them works.
+    ask(sources, pipeline, [cancelled]) is :lost(none_work)
+      and none_work.losses.size == orders / 2
+      and none_work.suggestions.is_empty(),
+    ask(sources, by_list, [cancelled]) is :lost(unlisted) and unlisted.suggestions.is_empty(),
+    ask(sources, keeping_first, [cancelled, in_north]) is :lost(one_works)
+      and one_works.suggestions is [only]
+      and (only.expected_rows, only.other_rows, only.displaced_rows) == (1, 1, 2),
+  ]
+  if results.has(false) { Log.line("wrong answers: {results}") }
+  if results.has(false) { 1 } else { 0 }
+}
