@@ -45,26 +45,48 @@ pub fn number(written: Str) -> Value? { values.number(written) }
 
 // Returns the pipeline's output.
 pub fn run(sources: Tables, pipeline: Pipeline) -> Table fails Problem {
-  plan = plans.plan(sources, pipeline)
-  Table.new(plan.output_columns, engine.output(plan).map(row => row.cells.value)) catch _ {
-    panic("a plan's rows fit its columns")
-  }
+  engine.run(sources, pipeline)
 }
 
 // Explains why the pipeline's output has no row with all of the expected values.
 pub fn explain(sources: Tables, pipeline: Pipeline, expected: Record) -> Answer fails Problem {
+  // A question is refused just if its pipeline is, or if it names a column that the output lacks.
+  claim if run(sources, pipeline) succeeds {
+    succeeds == every name, _ in expected { run(sources, pipeline).columns.has(name) }
+  } else {
+    fails
+  }
+
+  // The answer is "present" just if the output has such a row.
+  claim if succeeds {
+    (result is :present(_)) == (run(sources, pipeline).count_described(expected) > 0)
+  }
+
+  // A blamed step really receives its candidate.
+  claim if succeeds {
+    every loss in result.losses() { blame.was_received(plans.plan(sources, pipeline), loss) }
+  }
+
+  // Each suggestion produces the row, and its counts are right.
+  claim if succeeds and result is :lost(report) {
+    every suggestion in report.suggestions {
+      suggestions.is_confirmed(
+        suggestions.Question { sources, pipeline, expected, output: run(sources, pipeline) },
+        suggestion,
+      )
+    }
+  }
+
+  output = run(sources, pipeline)
   plan = plans.plan(sources, pipeline)
   goal = backward.described(plan, expected)
-  output = engine.output(plan)
-  found = output.filter(row => goal.fits(row.cells))
-  if not found.is_empty() {
-    return :present(found.map(row => tables.record_of(plan.output_columns, row.cells)))
-  }
+  found = output.matching(expected)
+  if not found.is_empty() { return :present(found) }
 
   losses = blame.follow(plan, backward.whole_trail(plan, goal))
   if not losses.is_empty() {
-    question = suggestions.Question { sources, pipeline, goal, output }
-    return :lost(Report { losses, suggestions: suggestions.suggest(question, plan, losses) })
+    question = suggestions.Question { sources, pipeline, expected, output }
+    return :lost(Report { losses, suggestions: suggestions.suggest(question, plan, goal, losses) })
   }
 
   partial = backward.partial_trail(plan, goal)

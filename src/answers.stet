@@ -21,6 +21,14 @@ pub data Report { losses: List<Loss>, suggestions: List<Suggestion> }
 
 pub Answer is Json
 
+pub fn Answer.losses(self) -> [Loss] {
+  match self {
+    :lost(report) => report.losses
+    :partial_matches(losses) => losses
+    :present(_) | :no_source(_) => []
+  }
+}
+
 // Returns the answer as lines for a person to read. It takes the pipeline that was asked about.
 pub fn Answer.describe(self, pipeline: Pipeline) -> Text {
   lines: List<Text> = match self {

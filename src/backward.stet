@@ -5,6 +5,8 @@ import ./plans { Lookup, Plan, Problem, Stage, Write, pick }
 import ./values { Record, Value }
 
 pub fn described(plan: Plan, expected: Record) -> Pattern fails Problem {
+  claim succeeds == every name, _ in expected { plan.output_columns.has(name) }
+
   var needs = List<Need>()
   for name, value in expected {
     column = plan.output_columns.find(name) else fail :not_in_output(name)

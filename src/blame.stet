@@ -27,9 +27,14 @@ pub type Reason =
 
 // Returns the losses in step order.
 pub fn follow(plan: Plan, trail: Trail) -> List<Loss> {
+  claim every loss in result { was_received(plan, loss) }
+
   var finder = Finder.new(plan, trail), losses = List<Loss>()
   var input = marked(edit finder, 0, engine.first_rows(plan))
   for step, stage in plan.stages {
+    invariant identical(input.rows[..], engine.received(plan, step))
+    invariant every loss in losses { was_received(plan, loss) }
+
     output = marked(edit finder, step + 1, engine.apply(stage.action, input.rows))
     losses.append(lost_rows(step, stage, input, output))
     if stage.action is :join(lookup) {
@@ -42,6 +47,24 @@ pub fn follow(plan: Plan, trail: Trail) -> List<Loss> {
   losses
 }
 
+// The blamed step gets this very row from the step before it, or this record from its joined table.
+pub spec fn was_received(plan: Plan, loss: Loss) -> Bool {
+  stage = plan.stages.get(loss.step) else return false
+  (any row in engine.received(plan, loss.step) { is_about_row(loss, stage, row) })
+    or (stage.action is :join(lookup) and is_about_record(loss, lookup))
+}
+
+spec fn is_about_row(loss: Loss, stage: Stage, row: Row) -> Bool {
+  loss.sources == row.sources.value and loss.row == record_of(stage.columns, row.cells)
+}
+
+spec fn is_about_record(loss: Loss, lookup: Lookup) -> Bool {
+  loss.sources is [source]
+    and source.table == lookup.name
+    and lookup.table.rows.get(source.record) is some(cells)
+    and loss.row == record_of(lookup.table.columns, cells)
+}
+
 // The rows between two steps.
 data Marked { rows: List<Row>, is_candidate: List<Bool> }
 
@@ -51,6 +74,12 @@ fn marked(edit finder: Finder, step: Size, take rows: List<Row>) -> Marked {
 }
 
 fn lost_rows(step: Size, stage: Stage, input: Marked, output: Marked) -> List<Loss> {
+  claim every loss in result {
+    loss.step == step and any at, row in input.rows {
+      is_lost(at, input, output) and is_about_row(loss, stage, row)
+    }
+  }
+
   winners = engine.winners_of(stage.action, input.rows)
   lost_positions(input, output).map(at => Loss {
     step,
@@ -60,15 +89,34 @@ fn lost_rows(step: Size, stage: Stage, input: Marked, output: Marked) -> List<Lo
   })
 }
 
-// Finds the candidates that a step makes into no candidate.
+// The row is a candidate, and nothing that the step makes from it is one.
+spec fn is_lost(position: Int, input: Marked, output: Marked) -> Bool {
+  input.is_candidate.get(position) == true and every at, row in output.rows {
+    row.parent != position or output.is_candidate.get(at) != true
+  }
+}
+
 fn lost_positions(input: Marked, output: Marked) -> List<Size> {
+  claim every at in result { at < input.rows.size }
+  claim every at in 0..input.rows.size { result.has(at) == is_lost(at, input, output) }
+
   var survives = List.filled(input.rows.size, false)
   for at, row in output.rows {
+    invariant survives.size == input.rows.size
+    invariant every position in 0..input.rows.size {
+      survives[position] == any i in 0..at {
+        output.rows[i].parent == position and output.is_candidate.get(i) == true
+      }
+    }
+
     if output.is_candidate[at] { survives[row.parent] = true }
   }
 
   var lost = List<Size>()
   for at in 0..input.rows.size {
+    invariant every position in lost { position < at }
+    invariant every position in 0..at { lost.has(position) == is_lost(position, input, output) }
+
     if input.is_candidate[at] and not survives[at] { lost.push(at) }
   }
 
@@ -83,6 +131,8 @@ fn lost_records(
   input: Marked,
   output: Marked,
 ) -> List<Loss> {
+  claim every loss in result { loss.step == step and is_about_record(loss, lookup) }
+
   var made_from = List.filled(lookup.table.rows.size, List<Size>())
   for at, row in output.rows {
     // A left join's row gains no source if it has no partner.

@@ -1,7 +1,8 @@
 // Runs a plan forward. Each row remembers where it came from.
 
-import ./plans { Action, Lookup, Plan, Write, pick }
-import ./steps { Keep }
+import ./plans { Action, Lookup, Plan, Problem, Tables, Write, pick }
+import ./steps { Keep, Pipeline }
+import ./tables { Table }
 import ./values { Value }
 
 // A source record, by its position in its table.
@@ -24,13 +25,35 @@ pub fn first_rows(plan: Plan) -> List<Row> {
 // Returns the rows that the step at this position receives. After the last step, that's the output.
 pub fn rows_before(plan: Plan, step: Size) -> List<Row> {
   require step <= plan.stages.size
+  claim identical(result[..], received(plan, step))
 
   var rows = first_rows(plan)
-  for at in 0..step { rows = apply(plan.stages[at].action, rows) }
+  for at in 0..step {
+    invariant identical(rows[..], received(plan, at))
+
+    rows = apply(plan.stages[at].action, rows)
+  }
+
   rows
 }
 
-pub fn output(plan: Plan) -> List<Row> { rows_before(plan, plan.stages.size) }
+// The same for claims: the first step receives the table, and each other what the last passed on.
+pub spec fn received(plan: Plan, step: Int) -> [Row] {
+  if step <= 0 or step > plan.stages.size { return first_rows(plan) }
+  apply(plan.stages[step - 1].action, received(plan, step - 1))
+}
+
+pub fn run(sources: Tables, pipeline: Pipeline) -> Table fails Problem {
+  claim succeeds == (plans.plan(sources, pipeline) succeeds)
+  claim if succeeds {
+    result.columns == plans.plan(sources, pipeline).output_columns
+  }
+
+  plan = plans.plan(sources, pipeline)
+  var rows = List<List<Value>>()
+  for row in take rows_before(plan, plan.stages.size) { rows.push(row.cells.into_owned()) }
+  Table.new(plan.output_columns, rows) catch _ { panic("a plan's rows fit its columns") }
+}
 
 // Returns the rows that a step passes on, in the order of their parents.
 pub fn apply(action: Action, rows: [Row]) -> List<Row> {

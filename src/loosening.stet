@@ -7,6 +7,10 @@ import ./values { Value }
 // Returns tests of which one passes the value, and one passes anything that this test does.
 pub fn loosened(test: Test, value: Value) -> List<Test> {
   require not test.passes(value)
+  claim result.any(looser => looser.passes(value))
+  claim every other: Value {
+    if test.passes(other) { result.any(looser => looser.passes(other)) }
+  }
 
   match test {
     :equals(other) => [:one_of([other, value])]

@@ -80,6 +80,9 @@ pub fn Test.passes(self, value: Value) -> Bool {
 
 // A test that's ready to be run on many values, however long its list is.
 pub type Matcher { pub readonly test: Test, listed: Set<Value> }
+  claim if @test is :one_of(all) | :none_of(all) {
+    every value: Value { @listed.has(value) == all.has(value) }
+  }
 
 pub fn Matcher.new(take test: Test) -> Matcher {
   listed = if test is :one_of(all) | :none_of(all) { Set.of(all) } else { Set<Value>() }
@@ -87,6 +90,8 @@ pub fn Matcher.new(take test: Test) -> Matcher {
 }
 
 pub fn Matcher.passes(self, value: Value) -> Bool {
+  claim result == @test.passes(value)
+
   match @test {
     :one_of(_) => @listed.has(value)
     :none_of(_) => not @listed.has(value)

@@ -4,10 +4,11 @@ import ./blame { Loss }
 import ./engine { Row }
 import ./loosening { Changes }
 import ./patterns { Pattern }
-import ./plans { Action, Plan, Problem, Tables }
+import ./plans { Action, Plan, Tables }
 import ./spans { Covered, Span }
 import ./steps { Pipeline, Step }
-import ./values { Value }
+import ./tables { Table }
+import ./values { Record, Value }
 
 // The counts compare the two outputs by their values, and count each copy of a repeated row.
 pub data Suggestion {
@@ -22,12 +23,14 @@ pub data Suggestion {
 pub data Question {
   sources: read Tables,
   pipeline: read Pipeline,
-  goal: read Pattern,
-  output: [Row],
+  expected: read Record,
+  output: read Table,
 }
 
 // Returns at most one suggestion for each blamed filter, with the fewest other rows first.
-pub fn suggest(question: Question, plan: Plan, losses: [Loss]) -> List<Suggestion> {
+pub fn suggest(question: Question, plan: Plan, goal: Pattern, losses: [Loss]) -> List<Suggestion> {
+  claim every suggestion in result { is_confirmed(question, suggestion) }
+
   var found = List<Suggestion>()
   for at, step in question.pipeline.steps {
     :filter(condition) = step else continue
@@ -39,7 +42,7 @@ pub fn suggest(question: Question, plan: Plan, losses: [Loss]) -> List<Suggestio
 
     if rejected.is_empty() { continue }
     changes = Changes.new(condition, rejected)
-    best = smallest_change(plan, at, changes, question.goal) else continue
+    best = smallest_change(plan, at, changes, goal) else continue
     found.push(
       rerun(question, at, changes.replacement(best))
         else panic("a change that works in the sweep works in a rerun")
@@ -58,28 +61,75 @@ pub fn Suggestion.applied_to(self, take pipeline: Pipeline) -> Pipeline {
 
 // Runs the changed pipeline from the start. Returns none if it doesn't produce the expected row.
 fn rerun(question: Question, step: Size, take replacement: Step) -> Suggestion? {
-  var changed = copy question.pipeline
-  changed.steps[step] = replacement
-  output = engine.output(plans.plan(question.sources, changed))
-  expected_rows = output.count(row => question.goal.fits(row.cells))
-  if expected_rows == 0 { return none }
-  (added, displaced_rows) = difference(question.output, output)
-  Suggestion { step, replacement, expected_rows, other_rows: added - expected_rows, displaced_rows }
-}
+  claim if result is some(suggestion) { is_confirmed(question, suggestion) }
 
-// Returns how many rows were added, and how many were removed.
-fn difference(before: [Row], after: [Row]) -> (Size, Size) {
-  var unmatched = Map<Frozen<List<Value>>, Int>(), added = 0
-  for row in before { unmatched.increment(row.cells) }
-  for row in after {
-    if edit unmatched.get(row.cells) is some(copies) and copies > 0 {
-      copies -= 1
-    } else {
-      added += 1
-    }
+  var suggestion = Suggestion {
+    step,
+    replacement,
+    expected_rows: 0,
+    other_rows: 0,
+    displaced_rows: 0,
   }
 
-  (added, before.size - (after.size - added))
+  output = engine.run(question.sources, suggestion.applied_to(question.pipeline)) catch _ {
+    panic("a looser filter reads the same column")
+  }
+
+  suggestion.expected_rows = output.matching(question.expected).size
+  if suggestion.expected_rows == 0 { return none }
+
+  // The old output had no expected row, so all of those are new.
+  suggestion.other_rows = count_extra(output.rows, question.output.rows) - suggestion.expected_rows
+  suggestion.displaced_rows = count_extra(question.output.rows, output.rows)
+  suggestion
+}
+
+// Counts the rows that are left once each of `others` has cancelled one equal row.
+fn count_extra(rows: [List<Value>], others: [List<Value>]) -> Size {
+  claim result == extra(rows, others)
+
+  var unmatched = Map<List<Value>, Int>(), count = 0
+  for at, other in others {
+    invariant every row: List<Value> { (unmatched.get(row) else 0) == copies(others[..at], row) }
+
+    unmatched.increment(other)
+  }
+
+  for at, row in rows {
+    invariant count == extra(rows[..at], others)
+    invariant every key: List<Value> {
+      (unmatched.get(key) else 0) == max(copies(others, key) - copies(rows[..at], key), 0)
+    }
+
+    if edit unmatched.get(row) is some(left) and left > 0 { left -= 1 } else { count += 1 }
+  }
+
+  count
+}
+
+// A row is extra if the copies of it that come earlier have used up all of those in `others`.
+spec fn extra(rows: [List<Value>], others: [List<Value>]) -> Int {
+  last = rows.last() else return 0
+  earlier = rows[..rows.size - 1]
+  extra(earlier, others) + if copies(earlier, last) >= copies(others, last) { 1 } else { 0 }
+}
+
+spec fn copies(rows: [List<Value>], row: [Value]) -> Int { rows.count(other => other == row) }
+
+// The changed pipeline runs, it produces the expected row, and the counts are of its output.
+pub spec fn is_confirmed(question: Question, suggestion: Suggestion) -> Bool {
+  if suggestion.step >= question.pipeline.steps.size { return false }
+  output = engine.run(question.sources, suggestion.applied_to(question.pipeline)) catch _ {
+    return false
+  }
+
+  is_counted(suggestion, question.expected, question.output, output)
+}
+
+spec fn is_counted(suggestion: Suggestion, expected: Record, before: Table, after: Table) -> Bool {
+  suggestion.expected_rows == after.count_described(expected) > 0
+    and suggestion.other_rows == extra(after.rows, before.rows) - suggestion.expected_rows
+    and suggestion.displaced_rows == extra(before.rows, after.rows)
 }
 
 // Of the changes that produce the row, returns the one that lets the fewest rows past the filter.

@@ -79,6 +79,28 @@ fn read_cell(cell: Str, is_number: Bool) -> Value? {
 
 pub fn Table.records(self) -> List<Record> { @rows.map(row => record_of(@columns, row)) }
 
+// Returns the rows that have all of the expected values.
+pub fn Table.matching(self, expected: Record) -> List<Record> {
+  claim result.size == @count_described(expected)
+
+  @rows.filter(row => has_values(@columns, row, expected)).map(row => record_of(@columns, row))
+}
+
+fn has_values(columns: [Text], row: [Value], expected: Record) -> Bool {
+  require row.size == columns.size
+  claim result == is_described(columns, row, expected)
+
+  expected.all((name, value) => columns.find(name) is some(at) and row[at] == value)
+}
+
+pub spec fn is_described(columns: [Text], row: [Value], expected: Record) -> Bool {
+  every name, value in expected { columns.find(name) is some(at) and row.get(at) == value }
+}
+
+pub spec fn Table.count_described(self, expected: Record) -> Int {
+  @rows.count(row => is_described(@columns, row, expected))
+}
+
 pub fn record_of(columns: [Text], row: [Value]) -> Record {
   var record = Record()
   for at, name in columns { record[name] = row[at] }

@@ -9,14 +9,6 @@ fn questions_from(seed: u64) -> List<Question> {
   List.filled_by(20, _ => question(edit rng))
 }
 
-fn losses(asked: Question) -> List<Loss> {
-  match whynot.explain(asked.sources, asked.pipeline, asked.expected) {
-    :lost(report) => report.losses
-    :partial_matches(parts) => parts
-    :present(_) | :no_source(_) => []
-  }
-}
-
 test "the output is the model's, and exactly its described rows are reported as present" (
   seed: u64,
 ) {
@@ -37,7 +29,7 @@ test "a blamed step receives the candidate, and passes on nothing that could be 
   seed: u64,
 ) {
   for asked in questions_from(seed) {
-    for loss in losses(asked) {
+    for loss in whynot.explain(asked.sources, asked.pipeline, asked.expected).losses() {
       if loss.sources[0].table == "main" {
         check_row(asked, loss)
       } else {
