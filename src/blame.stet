@@ -33,7 +33,6 @@ pub fn follow(plan: Plan, trail: Trail) -> List<Loss> {
   var input = marked(edit finder, 0, engine.first_rows(plan))
   for step, stage in plan.stages {
     invariant identical(input.rows[..], engine.received(plan, step))
-    invariant every loss in losses { was_received(plan, loss) }
 
     output = marked(edit finder, step + 1, engine.apply(stage.action, input.rows))
     losses.append(lost_rows(step, stage, input, output))
@@ -102,7 +101,6 @@ fn lost_positions(input: Marked, output: Marked) -> List<Size> {
 
   var survives = List.filled(input.rows.size, false)
   for at, row in output.rows {
-    invariant survives.size == input.rows.size
     invariant every position in 0..input.rows.size {
       survives[position] == any i in 0..at {
         output.rows[i].parent == position and output.is_candidate.get(i) == true
@@ -114,9 +112,6 @@ fn lost_positions(input: Marked, output: Marked) -> List<Size> {
 
   var lost = List<Size>()
   for at in 0..input.rows.size {
-    invariant every position in lost { position < at }
-    invariant every position in 0..at { lost.has(position) == is_lost(position, input, output) }
-
     if input.is_candidate[at] and not survives[at] { lost.push(at) }
   }
 

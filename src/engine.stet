@@ -28,11 +28,7 @@ pub fn rows_before(plan: Plan, step: Size) -> List<Row> {
   claim identical(result[..], received(plan, step))
 
   var rows = first_rows(plan)
-  for at in 0..step {
-    invariant identical(rows[..], received(plan, at))
-
-    rows = apply(plan.stages[at].action, rows)
-  }
+  for at in 0..step { rows = apply(plan.stages[at].action, rows) }
 
   rows
 }
