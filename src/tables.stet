@@ -32,9 +32,11 @@ pub fn Table.new(take columns: List<Text>, take rows: List<List<Value>>) -> Tabl
   Table { columns, rows }
 }
 
-// The table has every column that any record has, and is null where a record lacks one.
-pub fn Table.of_records(records: [Record]) -> Table {
+// The table has every column that any record has, and is null where a record lacks one. `always`
+// lists the columns that it has even if no record does, as when there are no records.
+pub fn Table.of_records(records: [Record], always: [Str] = []) -> Table {
   var names = Set<Text>()
+  for name in always { names.add(name) }
   for record in records {
     for name, _ in record { names.add(name) }
   }
@@ -44,8 +46,8 @@ pub fn Table.of_records(records: [Record]) -> Table {
 }
 
 // Reads an array of flat objects.
-pub fn Table.from_json(text: Str) -> Table fails json.Error {
-  Table.of_records(json.decode<List<Record>>(text))
+pub fn Table.from_json(text: Str, always: [Str] = []) -> Table fails json.Error {
+  Table.of_records(json.decode<List<Record>>(text), always)
 }
 
 // Reads CSV that has a header, where an empty cell is null. Only the columns that are listed in

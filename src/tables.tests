@@ -13,6 +13,11 @@ test "a field that a JSON record lacks is null" {
   expect Table.from_json(`[{"tags": []}]`) fails json.Error { .. }
 }
 
+test "a table can have columns that no record has" {
+  expect Table.from_json("[]", always: ["id"]).columns == ["id"]
+  expect Table.from_json(`[{"name": "Bo"}]`, always: ["id"]).rows == [[:null, :text("Bo")]]
+}
+
 test "only the listed CSV columns are numbers" {
   people = Table.from_csv("id,postcode\n1,01234\n,\n", numbers: ["id"])
   expect people.rows == [[int(1), :text("01234")], [:null, :null]]
