@@ -13,3 +13,18 @@ SPEC.md is a short brief. These are the readings that were chosen.
 5. A suggestion's counts are the real difference between the two outputs.
 6. A suggestion is the smallest change to its filter that works, and the filter still passes all that it passed before.
 7. A misspelled table or column is refused, and is never explained as a missing record.
+
+# Other rules
+- Values of different kinds are never equal and have no order, so 7 doesn't match or join with "7". Text is compared byte by byte, with its case and spaces.
+- A filter treats null as an ordinary value, unlike SQL: `not_equals(1)` passes it. No bound on a number or a text does.
+- A join key with a null matches nothing, but nulls are the same key when duplicates are removed.
+- A join or a rename that would give two columns one name is refused, and never overwrites silently.
+- An empty CSV cell is null. So is a field that a JSON record lacks, and a new column where its overwrite doesn't apply.
+- An empty description is met by any row.
+- A row is a candidate if it would become the described one had each filter, anti join, duplicate and overwrite gone its way, or had a left join found nothing. So an overwrite can be blamed for not happening.
+- A joined table's record is a candidate of its own if it can supply the whole description, and gives more than the key.
+- A record that a join makes into several rows has a loss for each of them that's a candidate.
+- Losses are listed by step, and then in row order, with a joined table's records last.
+- Each blamed simple filter gets at most one suggestion, and those with the fewest other rows come first. `filter_any` gets none.
+- A bound moves to the candidate's own value. A value that no bound or list can admit, such as a null age, turns the filter into a `filter_any` with that exception.
+- Between changes that let equally many rows past, a bound comes before an exception, and an earlier candidate's exception before a later one's.
