@@ -150,36 +150,42 @@ test "a joined record that could supply the whole description is followed too" (
 test "a filter gets a suggestion just if one works, and it's the smallest and counted right" (
   seed: u64,
 ) {
-  for asked in questions_from(seed) {
-    :lost(report) = whynot.explain(asked.sources, asked.pipeline, asked.expected) else continue
-    expect report.suggestions.all(suggestion => asked.pipeline.steps[suggestion.step] is :filter(_))
-    for position, step in asked.pipeline.steps {
-      :filter(condition) = step else continue
-      working = report.losses
-        .filter(loss => loss.step == position)
-        .map(loss => with_step(asked, position, letting_in(condition, loss.row[condition.column])))
-        .filter(
-          changed => model.output(asked.sources, changed)
-            .any(row => is_described(row, asked.expected))
-        )
-      offered = report.suggestions.filter(suggestion => suggestion.step == position)
-      expect offered.size == min(working.size, 1)
+  for asked in questions_from(seed) { check_suggestions(asked) }
+}
 
-      suggestion = offered.first() else continue
-      changed = suggestion.applied_to(asked.pipeline)
-      let_past = lines_before(asked.sources, changed, position + 1)
-      others = working.map(other => lines_before(asked.sources, other, position + 1))
-      expect others.has(let_past) and others.all(other => other.size >= let_past.size)
-      expect lines_before(asked.sources, asked.pipeline, position + 1)
-        .all(line => let_past.has(line))
+test "suggestions are right when the rows that they admit displace each other" (seed: u64) {
+  var rng = random.new(seed)
+  for _ in 0..10 { check_suggestions(questions.with_duplicates(edit rng)) }
+}
 
-      before = model.output(asked.sources, asked.pipeline)
-      after = model.output(asked.sources, changed)
-      added = without(after, before)
-      expect suggestion.expected_rows == added.count(row => is_described(row, asked.expected))
-      expect suggestion.other_rows == added.count(row => not is_described(row, asked.expected))
-      expect suggestion.displaced_rows == without(before, after).size
-    }
+fn check_suggestions(asked: Question) {
+  :lost(report) = whynot.explain(asked.sources, asked.pipeline, asked.expected) else return
+  expect report.suggestions.all(suggestion => asked.pipeline.steps[suggestion.step] is :filter(_))
+  for position, step in asked.pipeline.steps {
+    :filter(condition) = step else continue
+    working = report.losses
+      .filter(loss => loss.step == position)
+      .map(loss => with_step(asked, position, letting_in(condition, loss.row[condition.column])))
+      .filter(
+        changed => model.output(asked.sources, changed)
+          .any(row => is_described(row, asked.expected))
+      )
+    offered = report.suggestions.filter(suggestion => suggestion.step == position)
+    expect offered.size == min(working.size, 1)
+
+    suggestion = offered.first() else continue
+    changed = suggestion.applied_to(asked.pipeline)
+    let_past = lines_before(asked.sources, changed, position + 1)
+    others = working.map(other => lines_before(asked.sources, other, position + 1))
+    expect others.has(let_past) and others.all(other => other.size >= let_past.size)
+    expect lines_before(asked.sources, asked.pipeline, position + 1).all(line => let_past.has(line))
+
+    before = model.output(asked.sources, asked.pipeline)
+    after = model.output(asked.sources, changed)
+    added = without(after, before)
+    expect suggestion.expected_rows == added.count(row => is_described(row, asked.expected))
+    expect suggestion.other_rows == added.count(row => not is_described(row, asked.expected))
+    expect suggestion.displaced_rows == without(before, after).size
   }
 }
 

@@ -23,6 +23,22 @@ pub fn question(edit rng: Rng) -> Question {
   Question { sources, pipeline: Pipeline { from: "main", steps }, expected }
 }
 
+// One filter with many possible changes, and then several steps that remove duplicates. A row can
+// then win under some changes, lose under looser ones, and win again under the loosest.
+pub fn with_duplicates(edit rng: Rng) -> Question {
+  rows = List.filled_by(16, _ => [12, 8, 6, 4, 3].map(choices => int(rng.below(choices))))
+  var sources = Tables()
+  sources["main"] = Table.new(["score", "a", "b", "c", "kind"], rows)
+  tests: List<Test> = [:above(int(10)), :below(int(1)), :one_of([int(1), int(2), int(3)])]
+  var steps: List<Step> = [:filter(Condition { column: "score", test: one(edit rng, tests) })]
+  for column in ["a", "b", "c"] {
+    steps.push(:deduplicate(Deduplicate { key: [column], keep: one(edit rng, Keep.all) }))
+  }
+
+  expected: Record = Map.of_pairs([("kind", int(0))])
+  Question { sources, pipeline: Pipeline { from: "main", steps }, expected }
+}
+
 fn one<T: Copy + Owned>(edit rng: Rng, choices: [T]) -> T { choices[rng.below(choices.size)] }
 
 fn value(edit rng: Rng) -> Value {
