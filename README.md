@@ -60,14 +60,14 @@ A `Table` comes from `Table.from_csv`, `from_json`, `of_records` or `new`. A val
 
 The tests are `equals`, `not_equals`, `one_of`, `none_of`, `at_least`, `above`, `at_most`, `below`, `contains` and `starts_with`. There are no steps for totals, unions or computed values.
 
-Everything is held in memory. With a million records and six steps, a question takes 1 to 5 seconds and about 2 GB.
+Everything is held in memory. With a million records and six steps, a question takes 1 to 4 seconds, and the process needs about 2.5 GB.
 
 ## What's proved
 These hold for every call that returns, and are about the output of this package's own `run`.
 - The answer is `:present` exactly when the output has a row with all of the expected values.
 - A question is refused exactly when `run` refuses its pipeline, or it names a column that the output lacks.
 - A blamed step really receives the candidate, with the values and sources that are reported.
-- Of the rows that are marked as candidates, a step loses exactly those from which it makes no candidate. The marking is only tested.
+- Given which rows are candidates, the search for a step's losses picks exactly those from which the step makes no candidate. Deciding which rows are candidates, and that every loss reaches the answer, are only tested.
 - A suggestion's pipeline produces the expected row, and its three counts are the real difference between the outputs. That's because each is rerun, so this rule is checked on every call.
 - A loosened test passes the value that it was loosened for, and all that it passed before.
 

@@ -104,6 +104,9 @@ pub spec fn Table.count_described(self, expected: Record) -> Int {
 }
 
 pub fn record_of(columns: [Text], row: [Value]) -> Record {
+  claim every name, _ in result { columns.has(name) }
+  claim every at, name in columns { columns[at + 1..].has(name) or result.get(name) == row[at] }
+
   var record = Record()
   for at, name in columns { record[name] = row[at] }
   record
