@@ -15,7 +15,7 @@ SPEC.md is a short brief. These are the readings that were chosen.
 7. A misspelled table or column is refused, and is never explained as a missing record.
 
 # Other rules
-- Values of different kinds are never equal and have no order, so 7 doesn't match or join with "7". Text is compared byte by byte, with its case and spaces.
+- Values of different kinds are never equal and have no order, so 7 doesn't match or join with "7". Text is compared byte by byte, with its case and spaces. False comes before true.
 - A filter treats null as an ordinary value, unlike SQL: `not_equals(1)` passes it. No bound on a number or a text does.
 - A join key with a null matches nothing, but nulls are the same key when duplicates are removed.
 - A join or a rename that would give two columns one name is refused, and never overwrites silently.

@@ -10,6 +10,20 @@ test "values of different kinds have no order" {
   expect Value.text("2026-12-31").compare(:text("2027-01-01")) == -1
 }
 
+test "each kind of value has its own order" {
+  rising = json.decode<List<Value>>(
+    each(
+      "[null]",
+      "[false, true]",
+      "[-1e30, -10, -9, -0.5, 0, 0.05, 0.5, 9, 10, 9007199254740992, 9007199254740993, 1e30]",
+      `["", " b", "10", "9", "B", "a", "a ", "ab", "b", "é"]`,
+    )
+  )
+  for i, a in rising {
+    for j, b in rising { expect a.compare(b) == (i - j).sign() }
+  }
+}
+
 test "a value is plain JSON" {
   written = `[null,true,false,-1.5,123456789012345678901,"7","a\"b"]`
   values = json.decode<List<Value>>(written)

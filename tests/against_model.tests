@@ -9,12 +9,25 @@ fn questions_from(seed: u64) -> List<Question> {
   List.filled_by(20, _ => question(edit rng))
 }
 
+test "each test passes the values that the model's does" {
+  a = questions.all_values()[each(0..questions.all_values().size)]
+  for test in questions.tests_of(a, :null) {
+    for value in questions.all_values() {
+      record: Record = Map.of_pairs([("a", value)])
+      expect test.passes(value) == model.meets(record, Condition { column: "a", test })
+    }
+  }
+}
+
 test "the output is the model's, and exactly its described rows are reported as present" (
   seed: u64,
 ) {
   for asked in questions_from(seed) {
     output = model.output(asked.sources, asked.pipeline)
-    expect whynot.run(asked.sources, asked.pipeline).records() == output
+    table = whynot.run(asked.sources, asked.pipeline)
+    expect table.records() == output
+    expect table.columns
+      == model.columns_before(asked.sources, asked.pipeline, asked.pipeline.steps.size)
     described = output.filter(record => is_described(record, asked.expected))
     answer = whynot.explain(asked.sources, asked.pipeline, asked.expected)
     expect if described.is_empty() {
@@ -192,8 +205,8 @@ fn check_suggestions(asked: Question) {
 // Keeps what the condition did and the value, and for a bound, everything between the two.
 fn letting_in(condition: Condition, value: Value) -> Step {
   extra: Test = match condition.test {
-    :at_least(bound) | :above(bound) if bound.compare(value) is not none => :at_least(value)
-    :at_most(bound) | :below(bound) if bound.compare(value) is not none => :at_most(value)
+    :at_least(bound) | :above(bound) if model.comes_before(value, bound) => :at_least(value)
+    :at_most(bound) | :below(bound) if model.comes_before(bound, value) => :at_most(value)
     else => :equals(value)
   }
 

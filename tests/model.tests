@@ -1,5 +1,5 @@
-// A slow, plain account of what the steps do, which only calls the package to test a value
-// or to list a table's columns.
+// A slow, plain account of what the steps do. It uses the package's types and calls none of its
+// functions, so that one slip can't change both.
 
 import whynot { Condition, Join, Overwrite, Pipeline, Record, Source, Step, Tables, Value }
 
@@ -21,6 +21,17 @@ pub fn lines_before(sources: Tables, pipeline: Pipeline, position: Int) -> List<
 
 pub fn output(sources: Tables, pipeline: Pipeline) -> List<Record> {
   lines_before(sources, pipeline, pipeline.steps.size).map(line => line.record)
+}
+
+// Returns the columns that the step at this position receives, even if no row gets that far.
+pub fn columns_before(sources: Tables, pipeline: Pipeline, position: Int) -> List<Text> {
+  var line = blank(sources[pipeline.from].columns, never_described)
+  for step in pipeline.steps[..position] { line = outcomes(sources, step, line)[0] }
+  line.record.keys()
+}
+
+fn blank(columns: [Text], filler: Value) -> Line {
+  Line { record: Map.of(columns, name => (name, filler)), sources: [] }
 }
 
 pub fn is_described(record: Record, expected: Record) -> Bool {
@@ -78,7 +89,36 @@ fn outcomes(sources: Tables, step: Step, line: Line) -> List<Line> {
 }
 
 pub fn meets(record: Record, condition: Condition) -> Bool {
-  condition.test.passes(record[condition.column])
+  value = record[condition.column]
+  match condition.test {
+    :equals(other) => value == other
+    :not_equals(other) => value != other
+    :one_of(listed) => listed.any(other => value == other)
+    :none_of(listed) => listed.all(other => value != other)
+    :at_least(bound) => value == bound or comes_before(bound, value)
+    :above(bound) => comes_before(bound, value)
+    :at_most(bound) => value == bound or comes_before(value, bound)
+    :below(bound) => comes_before(value, bound)
+    :contains(part) => value is :text(words) and words.bytes.find_bytes(part) is not none
+    :starts_with(prefix) => value is :text(words) and words.bytes.find_bytes(prefix) == 0
+  }
+}
+
+// The numbers that are drawn are short, so floats put them in the right order.
+pub fn comes_before(a: Value, b: Value) -> Bool {
+  match (a, b) {
+    (:bool(false), :bool(true)) => true
+    (:number(x), :number(y)) =>
+      x.float() is some(left) and y.float() is some(right) and left < right
+    (:text(x), :text(y)) => {
+      for at in 0..min(x.size, y.size) {
+        if x[at] != y[at] { return x[at] < y[at] }
+      }
+
+      x.size < y.size
+    }
+    else => false
+  }
 }
 
 fn written(take line: Line, overwrite: Overwrite, applies: Bool) -> Line {
@@ -103,8 +143,7 @@ fn pairs(sources: Tables, join: Join, line: Line) -> List<Line> {
 }
 
 fn padded(sources: Tables, join: Join, line: Line, filler: Value) -> Line {
-  record = Map.of(sources[join.table].columns, name => (name, filler))
-  merged(join, line, Line { record, sources: [] })
+  merged(join, line, blank(sources[join.table].columns, filler))
 }
 
 // Returns what a join would make of one of its table's records, from a row that had only its key.
@@ -116,8 +155,7 @@ pub fn lone_record(
   other: Line,
 ) -> (Line, Line) {
   :join(join) = pipeline.steps[position] else panic("it's a join")
-  columns = whynot.run(sources, Pipeline { ..pipeline, steps: pipeline.steps[..position] }).columns
-  var line = Line { record: Map.of(columns, name => (name, never_described)), sources: [] }
+  var line = blank(columns_before(sources, pipeline, position), never_described)
   for (ours, theirs) in join.on { line.record[ours] = other.record[theirs] }
   (merged(join, line, other), padded(sources, join, line, never_described))
 }

@@ -1,5 +1,6 @@
 // Makes small, valid questions at random. There are few values, so that keys often collide.
 
+import json
 import random { Rng }
 import whynot {
   Condition, Deduplicate, Join, JoinKind, Keep, Operand, Overwrite, Pipeline, Record, Step, Table,
@@ -50,10 +51,24 @@ fn value(edit rng: Rng) -> Value {
   }
 }
 
+// Some values of each kind, with those that a careless comparison would confuse.
+pub fn all_values() -> List<Value> {
+  json.decode<List<Value>>(
+    `[null, false, true, -10, -1.5, -1, 0, 0.05, 0.5, 0.50, 1, 1.0, 1.5, 2, 10, 1e1,`
+      + ` "", " x", "1", "10", "2", "X", "true", "x", "x ", "xy", "y", "yx", "é"]`
+  ) catch _ {
+    panic("they're values")
+  }
+}
+
 fn condition(edit rng: Rng, columns: [Text]) -> Condition {
-  a = value(edit rng)
-  b = value(edit rng)
-  tests: List<Test> = [
+  tests = tests_of(value(edit rng), value(edit rng))
+  Condition { column: one(edit rng, columns), test: one(edit rng, tests) }
+}
+
+// One test of each kind.
+pub fn tests_of(a: Value, b: Value) -> List<Test> {
+  [
     :equals(a),
     :not_equals(a),
     :one_of([a, b]),
@@ -65,7 +80,6 @@ fn condition(edit rng: Rng, columns: [Text]) -> Condition {
     :contains("y"),
     :starts_with("x"),
   ]
-  Condition { column: one(edit rng, columns), test: one(edit rng, tests) }
 }
 
 // Updates `columns` to those that the step leaves. `fresh` is a name that isn't in use.
