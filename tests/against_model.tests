@@ -1,6 +1,7 @@
 import random
-import whynot { Condition, Loss, Pipeline, Record, Source, Step, Test, Value }
+import whynot { Answer, Condition, Loss, Pipeline, Record, Search, Source, Step, Test, Value }
 import ./model { Line, children, could_become, is_described, lines_before }
+import ./origins
 import ./questions { Question, question }
 
 // Each seed makes several questions, since any one kind of answer is fairly rare.
@@ -42,14 +43,66 @@ test "a blamed step receives the candidate, and passes on nothing that could be 
   seed: u64,
 ) {
   for asked in questions_from(seed) {
-    for loss in whynot.explain(asked.sources, asked.pipeline, asked.expected).losses() {
-      if loss.sources[0].table == "main" {
-        check_row(asked, loss)
-      } else {
-        check_record(asked, loss)
-      }
+    answer = whynot.explain(asked.sources, asked.pipeline, asked.expected)
+    (of_rows, of_records) = split_losses(asked, answer)
+    for loss in of_rows { check_row(asked, loss) }
+    for loss in of_records { check_record(asked, loss) }
+  }
+}
+
+// Parts the losses of rows from those of joined records, which come last at each step. A table's
+// name can't tell them apart, since it may be joined with itself.
+fn split_losses(asked: Question, answer: Answer) -> (List<Loss>, List<Loss>) {
+  expect answer.losses().map(loss => loss.step).is_sorted()
+  var of_rows = List<Loss>(), of_records = List<Loss>()
+  for position, losses in answer.losses().group_by(loss => loss.step) {
+    rows = ended_rows(asked, position, answer is :lost(_)).size
+    of_rows.extend(losses.first_items(rows))
+    of_records.extend(losses[min(rows, losses.size)..])
+  }
+
+  (of_rows, of_records)
+}
+
+fn lines_at(losses: [Loss], position: Int) -> List<Line> {
+  losses
+    .filter(loss => loss.step == position)
+    .map(loss => Line { record: loss.row, sources: loss.sources })
+}
+
+// Returns the candidates that a step receives and makes no candidate from.
+fn ended_rows(asked: Question, position: Int, is_whole: Bool) -> List<Line> {
+  lines = lines_before(asked.sources, asked.pipeline, position)
+  var ended = List<Line>()
+  for at, line in lines {
+    if not is_candidate(asked, position, line, is_whole) { continue }
+    passed = children(asked.sources, asked.pipeline.steps[position], lines, at)
+    if not passed.any(child => is_candidate(asked, position + 1, child, is_whole)) {
+      ended.push(line)
     }
   }
+
+  ended
+}
+
+// Returns the records of a joined table that are in none of the candidates which the join makes.
+fn unused_records(asked: Question, position: Int, is_whole: Bool) -> List<Line> {
+  :join(join) = asked.pipeline.steps[position] else return []
+  if join.kind == :anti { return [] }
+  lines = lines_before(asked.sources, asked.pipeline, position)
+  model.records(asked.sources, join.table).filter(other => not lines.any(line => {
+    model.are_partners(join, line.record, other.record)
+      and is_candidate(asked, position + 1, model.merged(join, line, other), is_whole)
+  }))
+}
+
+fn is_candidate(asked: Question, position: Int, line: Line, is_whole: Bool) -> Bool {
+  if is_whole { return is_on_track(asked, position, line) }
+  origins.holds_part(
+    origins.in_rows(asked.sources, asked.pipeline, position),
+    line.record,
+    asked.expected,
+  )
 }
 
 fn is_on_track(asked: Question, step: Int, line: Line) -> Bool {
@@ -67,17 +120,19 @@ fn check_row(asked: Question, loss: Loss) {
     (:filter(_) | :filter_any(_), :filtered) => expect passed.is_empty()
     (:join(join), :no_partner(key)) => {
       expect partners(asked, loss).is_empty() and is_described(loss.row, key)
-      expect join.on.all(pair => key.has(pair.0))
+      expect Set.of(key.keys()) == Set.of(join.on.map(pair => pair.0))
     }
     (:join(_), :wrong_partners(found)) =>
       expect found == partners(asked, loss) and passed.size == found.size
     (:join(_), :excluded_by(found)) => expect passed.is_empty() and partners(asked, loss).has(found)
-    (:overwrite(_), :overwritten(column, old_value, new_value)) => {
+    (:overwrite(overwrite), :overwritten(column, old_value, new_value)) => {
+      expect column == overwrite.column
       expect (loss.row.get(column) else :null) == old_value
         and passed[0].record[column] == new_value
       expect old_value != new_value
     }
-    (:overwrite(overwrite), :not_overwritten(_)) => {
+    (:overwrite(overwrite), :not_overwritten(column)) => {
+      expect column == overwrite.column
       expect overwrite.when is some(condition) and not model.meets(loss.row, condition)
     }
     (:deduplicate(rule), :replaced_by(winner)) => {
@@ -112,7 +167,7 @@ fn check_record(asked: Question, loss: Loss) {
   }
 
   expect if paired.is_empty() {
-    loss.reason is :no_partner(_)
+    loss.reason == :no_partner(Map.of(join.on, pair => (pair.1, loss.row[pair.1])))
   } else {
     loss.reason == :wrong_partners(paired)
   }
@@ -122,22 +177,11 @@ test "just the rows that could have become the expected one are followed" (seed:
   for asked in questions_from(seed) {
     answer = whynot.explain(asked.sources, asked.pipeline, asked.expected)
     if answer is :present(_) { continue }
-    var ended = List<(Size, List<Source>)>()
-    for position, step in asked.pipeline.steps {
-      lines = lines_before(asked.sources, asked.pipeline, position)
-      for at, line in lines {
-        goes_on = children(asked.sources, step, lines, at)
-          .any(child => is_on_track(asked, position + 1, child))
-        if is_on_track(asked, position, line) and not goes_on {
-          ended.push((position, line.sources))
-        }
-      }
+    (of_rows, _) = split_losses(asked, answer)
+    for position in 0..asked.pipeline.steps.size {
+      reported = if answer is :lost(_) { lines_at(of_rows, position) } else { [] }
+      expect reported == ended_rows(asked, position, true)
     }
-
-    found = if answer is :lost(report) { report.losses } else { [] }
-    reported =
-      found.filter(loss => loss.sources[0].table == "main").map(loss => (loss.step, loss.sources))
-    expect reported == ended
   }
 }
 
@@ -158,6 +202,77 @@ test "a joined record that could supply the whole description is followed too" (
       }
     }
   }
+}
+
+test "a join loses the records that could supply the description and give more than the key" (
+  seed: u64,
+) {
+  for asked in questions_from(seed) {
+    answer = whynot.explain(asked.sources, asked.pipeline, asked.expected)
+    if answer is not :lost(_) { continue }
+    (_, of_records) = split_losses(asked, answer)
+    for position, step in asked.pipeline.steps {
+      :join(join) = step else continue
+      reported = lines_at(of_records, position)
+      in_table = origins.in_table(asked.sources, asked.pipeline, position)
+      var allowed = List<Line>()
+      for other in unused_records(asked, position, true) {
+        (with_it, with_its_key) = model.lone_record(asked.sources, asked.pipeline, position, other)
+        if not is_on_track(asked, position + 1, with_it) { continue }
+        if not is_on_track(asked, position + 1, with_its_key) { expect reported.has(other) }
+        added = model.added_columns(asked.sources, join)
+        if origins.draws_on(in_table, added, other.record, asked.expected) { allowed.push(other) }
+      }
+
+      expect reported == allowed.filter(other => reported.has(other))
+    }
+  }
+}
+
+test "failing those, just the rows and records that hold their part are followed" (seed: u64) {
+  for asked in questions_from(seed) {
+    answer = whynot.explain(asked.sources, asked.pipeline, asked.expected)
+    if answer is :present(_) | :lost(_) { continue }
+    expect (answer is :no_source(_)) == answer.losses().is_empty()
+    for position in 0..asked.pipeline.steps.size {
+      records = unused_records(asked, position, false).filter(other => {
+        origins.holds_part(
+          origins.in_table(asked.sources, asked.pipeline, position),
+          other.record,
+          asked.expected,
+        )
+      })
+
+      expect lines_at(answer.losses(), position) == ended_rows(asked, position, false) + records
+    }
+  }
+}
+
+test "with no source, each value is counted in every column that it could come from" (seed: u64) {
+  for asked in questions_from(seed) {
+    :no_source(found) = whynot.explain(asked.sources, asked.pipeline, asked.expected) else continue
+    var wanted =
+      searches(asked, asked.pipeline.from, origins.in_rows(asked.sources, asked.pipeline, 0))
+    for position, step in asked.pipeline.steps {
+      if step is :join(join) and join.kind != :anti {
+        wanted.append(
+          searches(asked, join.table, origins.in_table(asked.sources, asked.pipeline, position))
+        )
+      }
+    }
+
+    expect found.map(search => search.table) == wanted.map(search => search.table)
+    expect without(found, wanted).is_empty()
+  }
+}
+
+fn searches(asked: Question, table: Text, from: origins.Origins) -> List<Search> {
+  origins.sought(from, asked.expected).map(((column, value)) => Search {
+    table,
+    column,
+    value,
+    matches: model.records(asked.sources, table).count(line => line.record[column] == value),
+  })
 }
 
 test "a filter gets a suggestion just if one works, and it's the smallest and counted right" (
@@ -219,7 +334,7 @@ fn with_step(asked: Question, position: Int, step: Step) -> Pipeline {
   changed
 }
 
-fn without(take rows: List<Record>, others: [Record]) -> List<Record> {
+fn without<T: Equal + Owned>(take rows: List<T>, others: [T]) -> List<T> {
   for other in others {
     if rows.find(other) is some(at) { _ = rows.remove(at) }
   }

@@ -1,5 +1,7 @@
 import json
-import whynot { Answer, Condition, Join, Loss, Pipeline, Problem, Reason, Record, Source, int }
+import whynot {
+  Answer, Condition, Join, Loss, Pipeline, Problem, Reason, Record, Search, Source, int,
+}
 import ./shop { customers, deduplicate, filter, join, orders, overwrite, shop }
 
 fn ask(pipeline: Pipeline, expected: Str) -> Answer {
@@ -138,6 +140,22 @@ test "records that each hold a part of the description blame the join between th
 test "a key that only the joined table has is found there" {
   expect parts(customers([join("orders", "id", "customer")]), `{"id": 9}`)
     == [(0, order(3), :no_partner(json.decode<Record>(`{"customer": 9}`)))]
+}
+
+test "a left join's table is searched too, and an anti join's isn't" {
+  with_orders = customers([join("orders", "id", "customer", :left)])
+  expect parts(with_orders, `{"order": 13, "name": "Zed"}`)
+    == [(0, order(3), :no_partner(json.decode<Record>(`{"customer": 9}`)))]
+  without_orders = customers([join("orders", "id", "customer", :anti)])
+  expect ask(without_orders, `{"id": 9}`)
+    == :no_source([Search { table: "customers", column: "id", value: int(9), matches: 0 }])
+}
+
+test "a search counts every record that has its value" {
+  expect ask(customers([]), `{"city": "Leeds", "id": 2}`) == :no_source([
+    Search { table: "customers", column: "city", value: :text("Leeds"), matches: 2 },
+    Search { table: "customers", column: "id", value: int(2), matches: 1 },
+  ])
 }
 
 test "rows that hold nothing of the description aren't candidates" {

@@ -136,6 +136,11 @@ pub fn are_partners(join: Join, ours: Record, theirs: Record) -> Bool {
   join.on.all(pair => ours[pair.0] != :null and ours[pair.0] == theirs[pair.1])
 }
 
+pub fn added_columns(sources: Tables, join: Join) -> List<Text> {
+  if join.kind == :anti { return [] }
+  sources[join.table].columns.filter(name => not join.on.any(pair => pair.1 == name))
+}
+
 fn pairs(sources: Tables, join: Join, line: Line) -> List<Line> {
   records(sources, join.table)
     .filter(other => are_partners(join, line.record, other.record))
@@ -160,7 +165,7 @@ pub fn lone_record(
   (merged(join, line, other), padded(sources, join, line, never_described))
 }
 
-fn merged(join: Join, take line: Line, other: Line) -> Line {
+pub fn merged(join: Join, take line: Line, other: Line) -> Line {
   for name, value in other.record {
     if not join.on.any(pair => pair.1 == name) { line.record[join.prefix + name] = value }
   }
