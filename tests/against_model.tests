@@ -11,9 +11,9 @@ fn questions_from(seed: u64) -> List<Question> {
 }
 
 test "each test passes the values that the model's does" {
-  a = questions.all_values()[each(0..questions.all_values().size)]
+  a = questions.all_values[each(0..questions.all_values.size)]
   for test in questions.tests_of(a, :null) {
-    for value in questions.all_values() {
+    for value in questions.all_values {
       record: Record = Map.of_pairs([("a", value)])
       expect test.passes(value) == model.meets(record, Condition { column: "a", test })
     }

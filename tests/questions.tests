@@ -9,18 +9,23 @@ import whynot {
 
 pub data Question { sources: Tables, pipeline: Pipeline, expected: Record }
 
-// The pipeline starts with "main", and only joins the other tables.
+const table_names: List<Text> = ["main", "one", "two"]
+const table_columns: List<Text> = ["a", "b", "c"]
+
+// The pipeline starts with "main", and may join it again.
 pub fn question(edit rng: Rng) -> Question {
+  values = palette(edit rng)
   var sources = Tables()
-  for name in ["main", "one", "two"] {
-    rows = List.filled_by(rng.below(9), _ => List.filled_by(3, _ => value(edit rng)))
-    sources[name] = Table.new(["a", "b", "c"], rows)
+  for name in table_names {
+    rows = List.filled_by(rng.below(9), _ => List.filled_by(3, _ => one(edit rng, values)))
+    sources[name] = Table.new(table_columns, rows)
   }
 
-  var columns: List<Text> = ["a", "b", "c"]
-  steps = List.filled_by(1 + rng.below(6), at => step(edit rng, edit columns, "s{at}"))
+  var columns = copy table_columns
+  steps = List.filled_by(1 + rng.below(6), at => step(edit rng, edit columns, "s{at}", values))
   var expected = Record()
-  for _ in 0..=rng.below(3) { expected[one(edit rng, columns)] = value(edit rng) }
+  described = if rng.below(30) == 0 { 0 } else { 1 + rng.below(3) }
+  for _ in 0..described { expected[one(edit rng, columns)] = one(edit rng, values) }
   Question { sources, pipeline: Pipeline { from: "main", steps }, expected }
 }
 
@@ -42,17 +47,30 @@ pub fn with_duplicates(edit rng: Rng) -> Question {
 
 fn one<T: Copy + Owned>(edit rng: Rng, choices: [T]) -> T { choices[rng.below(choices.size)] }
 
-fn value(edit rng: Rng) -> Value {
-  match rng.below(12) {
-    0 => :null
-    1 => :text(one(edit rng, ["x", "xy"]))
-    2 => int(rng.below(9))
-    else => int(rng.below(3))
+// The size of a key, or of a list of conditions.
+fn few(edit rng: Rng) -> Size { one(edit rng, [0, 1, 1, 1, 1, 1, 1, 2, 2, 2]) }
+
+// The values that one question draws from. Three of them are common, and may be of any kind.
+fn palette(edit rng: Rng) -> List<Value> {
+  common: List<Value> = match rng.below(4) {
+    0 => [:bool(false), :bool(true), one(edit rng, all_values)]
+    1 => List.filled_by(3, _ => one(edit rng, all_values))
+    else => [int(0), int(1), int(2)]
   }
+
+  rare: List<Value> = [
+    :null,
+    :text(one(edit rng, ["x", "xy"])),
+    int(rng.below(9)),
+    one(edit rng, all_values),
+  ]
+  common + common + common + rare
 }
 
 // Some values of each kind, with those that a careless comparison would confuse.
-pub fn all_values() -> List<Value> {
+pub const all_values = read_values()
+
+fn read_values() -> List<Value> {
   json.decode<List<Value>>(
     `[null, false, true, -10, -1.5, -1, 0, 0.05, 0.5, 0.50, 1, 1.0, 1.5, 2, 10, 1e1,`
       + ` "", " x", "1", "10", "2", "X", "true", "x", "x ", "xy", "y", "yx", "é"]`
@@ -61,8 +79,8 @@ pub fn all_values() -> List<Value> {
   }
 }
 
-fn condition(edit rng: Rng, columns: [Text]) -> Condition {
-  tests = tests_of(value(edit rng), value(edit rng))
+fn condition(edit rng: Rng, columns: [Text], values: [Value]) -> Condition {
+  tests = tests_of(one(edit rng, values), one(edit rng, values))
   Condition { column: one(edit rng, columns), test: one(edit rng, tests) }
 }
 
@@ -83,11 +101,15 @@ pub fn tests_of(a: Value, b: Value) -> List<Test> {
 }
 
 // Updates `columns` to those that the step leaves. `fresh` is a name that isn't in use.
-fn step(edit rng: Rng, edit columns: List<Text>, fresh: Text) -> Step {
+fn step(edit rng: Rng, edit columns: List<Text>, fresh: Text, values: [Value]) -> Step {
   match rng.below(13) {
-    0..=2 => :filter(condition(edit rng, columns))
-    3 => :filter_any(List.filled_by(1 + rng.below(2), _ => condition(edit rng, columns)))
-    4 => :rename(replace(edit columns[rng.below(columns.size)], fresh), fresh)
+    0..=2 => :filter(condition(edit rng, columns, values))
+    3 => :filter_any(List.filled_by(few(edit rng), _ => condition(edit rng, columns, values)))
+    4 => {
+      // A name that an earlier step gave up may come back for another column.
+      to = one(edit rng, table_columns.filter(name => not columns.has(name)) + [fresh])
+      :rename(replace(edit columns[rng.below(columns.size)], to), to)
+    }
     5 => {
       rng.shuffle(edit columns)
       columns.truncate(max(columns.size - 1, 1))
@@ -95,26 +117,30 @@ fn step(edit rng: Rng, edit columns: List<Text>, fresh: Text) -> Step {
     }
     6..=7 => {
       to: Operand = if rng.below(2) == 0 {
-        :value(value(edit rng))
+        :value(one(edit rng, values))
       } else {
         :column(one(edit rng, columns))
       }
 
-      when = if rng.below(3) > 0 { some(condition(edit rng, columns)) } else { none }
+      when = if rng.below(3) > 0 { some(condition(edit rng, columns, values)) } else { none }
       column = one(edit rng, columns + [fresh])
       columns.push_unique(column)
       :overwrite(Overwrite { column, to, when })
     }
     8..=10 => {
-      var on: List<(Text, Text)> = [(one(edit rng, columns), "a")]
-      if rng.below(4) == 0 { on.push((one(edit rng, columns), "b")) }
+      on = List.filled_by(
+        few(edit rng),
+        _ => (one(edit rng, columns), one(edit rng, table_columns)),
+      )
       kind = one(edit rng, JoinKind.all)
-      if kind != :anti and on.size == 1 { columns.push("{fresh}b") }
-      if kind != :anti { columns.push("{fresh}c") }
-      :join(Join { table: one(edit rng, ["one", "two"]), on, kind, prefix: fresh })
+      for name in table_columns {
+        if kind != :anti and not on.any(pair => pair.1 == name) { columns.push(fresh + name) }
+      }
+
+      :join(Join { table: one(edit rng, table_names), on, kind, prefix: fresh })
     }
     else => {
-      key = List.filled_by(1 + rng.below(2), _ => one(edit rng, columns))
+      key = List.filled_by(few(edit rng), _ => one(edit rng, columns))
       :deduplicate(Deduplicate { key, keep: one(edit rng, Keep.all) })
     }
   }
