@@ -25,6 +25,6 @@ SPEC.md is a short brief. These are the readings that were chosen.
 - A joined table's record is a candidate of its own if it can supply the whole description, and gives more than the key.
 - A record that a join makes into several rows has a loss for each of them that's a candidate.
 - Losses are listed by step, and then in row order, with a joined table's records last.
-- Each blamed simple filter gets at most one suggestion, and those with the fewest other rows come first. `filter_any` gets none.
+- Each blamed simple filter gets at most one suggestion, and those with the fewest other rows come first, and then by step. `filter_any` gets none.
 - A bound moves to the candidate's own value. A value that no bound or list can admit, such as a null age, turns the filter into a `filter_any` with that exception.
 - Between changes that let equally many rows past, a bound comes before an exception, and an earlier candidate's exception before a later one's.

@@ -289,11 +289,19 @@ test "suggestions are right when the rows that they admit displace each other" (
 fn check_suggestions(asked: Question) {
   :lost(report) = whynot.explain(asked.sources, asked.pipeline, asked.expected) else return
   expect report.suggestions.all(suggestion => asked.pipeline.steps[suggestion.step] is :filter(_))
+  expect report.suggestions.map(suggestion => (suggestion.other_rows, suggestion.step)).is_sorted()
   for position, step in asked.pipeline.steps {
     :filter(condition) = step else continue
+
+    // The changes are in the order that settles a tie: bounds, and then exceptions by candidate.
     working = report.losses
       .filter(loss => loss.step == position)
-      .map(loss => with_step(asked, position, letting_in(condition, loss.row[condition.column])))
+      .map(loss => letting_in(condition.test, loss.row[condition.column]))
+      .sorted_by(extra => extra is :equals(_))
+      .map(extra => with_step(asked, position, :filter_any([
+        condition,
+        Condition { ..condition, test: extra },
+      ])))
       .filter(
         changed => model.output(asked.sources, changed)
           .any(row => is_described(row, asked.expected))
@@ -305,7 +313,7 @@ fn check_suggestions(asked: Question) {
     changed = suggestion.applied_to(asked.pipeline)
     let_past = lines_before(asked.sources, changed, position + 1)
     others = working.map(other => lines_before(asked.sources, other, position + 1))
-    expect others.has(let_past) and others.all(other => other.size >= let_past.size)
+    expect others.min_by(other => other.size) == let_past
     expect lines_before(asked.sources, asked.pipeline, position + 1).all(line => let_past.has(line))
 
     before = model.output(asked.sources, asked.pipeline)
@@ -317,15 +325,13 @@ fn check_suggestions(asked: Question) {
   }
 }
 
-// Keeps what the condition did and the value, and for a bound, everything between the two.
-fn letting_in(condition: Condition, value: Value) -> Step {
-  extra: Test = match condition.test {
-    :at_least(bound) | :above(bound) if model.comes_before(value, bound) => :at_least(value)
-    :at_most(bound) | :below(bound) if model.comes_before(bound, value) => :at_most(value)
+// Passes the value, and for a bound, everything between the two.
+fn letting_in(test: Test, value: Value) -> Test {
+  match test {
+    :at_least(bound) | :above(bound) if model.is_same_kind(value, bound) => :at_least(value)
+    :at_most(bound) | :below(bound) if model.is_same_kind(value, bound) => :at_most(value)
     else => :equals(value)
   }
-
-  :filter_any([condition, Condition { ..condition, test: extra }])
 }
 
 fn with_step(asked: Question, position: Int, step: Step) -> Pipeline {

@@ -104,8 +104,12 @@ pub fn meets(record: Record, condition: Condition) -> Bool {
   }
 }
 
+pub fn is_same_kind(a: Value, b: Value) -> Bool {
+  a == b or comes_before(a, b) or comes_before(b, a)
+}
+
 // The numbers that are drawn are short, so floats put them in the right order.
-pub fn comes_before(a: Value, b: Value) -> Bool {
+fn comes_before(a: Value, b: Value) -> Bool {
   match (a, b) {
     (:bool(false), :bool(true)) => true
     (:number(x), :number(y)) =>

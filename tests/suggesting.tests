@@ -1,5 +1,5 @@
 import json
-import whynot { Condition, Pipeline, Record, Suggestion, Table, Tables, int }
+import whynot { Condition, Pipeline, Record, Step, Suggestion, Table, Tables, int }
 import ./shop { customers, deduplicate, filter, join, orders, shop }
 
 fn suggestions(pipeline: Pipeline, expected: Str, sources: Tables = shop()) -> List<Suggestion> {
@@ -39,6 +39,29 @@ test "the value that's added to a list is the one that lets the fewest rows past
   pipeline = customers([filter("city", :equals(:text("York")))])
   expect suggestions(pipeline, `{"email": "home@example.com"}`)[0].replacement
     == filter("city", :one_of([:text("York"), :text("Hull")]))
+}
+
+fn change_for_ann(people: Str, step: Step) -> Step {
+  sources: Tables = Map.of_pairs([("t", Table.from_csv(people, numbers: ["age"]))])
+  suggestions(Pipeline { from: "t", steps: [step] }, `{"name": "Ann"}`, sources)[0].replacement
+}
+
+test "of two exceptions that tie, the earlier candidate's is offered" {
+  expect change_for_ann("name,age\nAnn,3\nAnn,1\nAnn,5\n", filter("age", :equals(int(9))))
+    == filter("age", :one_of([int(9), int(3)]))
+}
+
+test "a bound is offered before an exception that ties with it, but not before a smaller one" {
+  adult = Condition { column: "age", test: :at_least(int(18)) }
+  expect change_for_ann("name,age\nAnn,\nAnn,16\n", :filter(adult))
+    == filter("age", :at_least(int(16)))
+  expect change_for_ann("name,age\nAnn,\nAnn,16\nBo,17\n", :filter(adult))
+    == :filter_any([adult, Condition { column: "age", test: :equals(:null) }])
+}
+
+test "a bound moves to the very fraction that it needs" {
+  expect change_for_ann("name,age\nAnn,0.5\nAnn,0.25\n", filter("age", :below(int(0))))
+    == filter("age", :at_most(whynot.number("0.25") else panic("it's a number")))
 }
 
 test "nothing is suggested if the row would only be lost again" {
