@@ -62,6 +62,11 @@ pub fn explain(sources: Tables, pipeline: Pipeline, expected: Record) -> Answer 
     (result is :present(_)) == (run(sources, pipeline).count_described(expected) > 0)
   }
 
+  // It then lists just those rows.
+  claim if succeeds and result is :present(rows) {
+    run(sources, pipeline).is_matching(expected, rows)
+  }
+
   // A blamed step really receives its candidate.
   claim if succeeds {
     every loss in result.losses() { blame.was_received(plans.plan(sources, pipeline), loss) }

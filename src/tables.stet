@@ -4,9 +4,10 @@ import csv
 import json
 import ./values { Record, Value }
 
-// Every row has a value for each column.
+// Every row has a value for each column, and no two columns have one name.
 pub type Table { pub readonly columns: List<Text>, pub readonly rows: List<List<Value>> }
   claim every row in @rows { row.size == @columns.size }
+  claim are_distinct(@columns)
 
 pub type TableProblem =
   | repeated_column(Text)
@@ -83,7 +84,7 @@ pub fn Table.records(self) -> List<Record> { @rows.map(row => record_of(@columns
 
 // Returns the rows that have all of the expected values.
 pub fn Table.matching(self, expected: Record) -> List<Record> {
-  claim result.size == @count_described(expected)
+  claim @is_matching(expected, result)
 
   @rows.filter(row => has_values(@columns, row, expected)).map(row => record_of(@columns, row))
 }
@@ -103,6 +104,18 @@ pub spec fn Table.count_described(self, expected: Record) -> Int {
   @rows.count(row => is_described(@columns, row, expected))
 }
 
+// The records are the described rows: all of them, in order, and each with all of its values.
+pub spec fn Table.is_matching(self, expected: Record, records: [Record]) -> Bool {
+  described = @rows.filter(row => is_described(@columns, row, expected))
+  records.size == described.size
+    and every at, record in records { is_record_of(record, @columns, described[at]) }
+}
+
+spec fn is_record_of(record: Record, columns: [Text], row: [Value]) -> Bool {
+  (every name, _ in record { columns.has(name) })
+    and every at, name in columns { record.get(name) == row.get(at) }
+}
+
 pub fn record_of(columns: [Text], row: [Value]) -> Record {
   claim every name, _ in result { columns.has(name) }
   claim every at, name in columns { columns[at + 1..].has(name) or result.get(name) == row[at] }
@@ -112,9 +125,18 @@ pub fn record_of(columns: [Text], row: [Value]) -> Record {
   record
 }
 
+pub spec fn are_distinct(names: [Text]) -> Bool {
+  every at, name in names { not names[..at].has(name) }
+}
+
 pub fn repeated_name(names: [Text]) -> Text? {
+  claim (result is none) == are_distinct(names)
+
   var seen = Set<Text>()
-  for name in names {
+  for at, name in names {
+    invariant every other: Text { seen.has(other) == names[..at].has(other) }
+    invariant are_distinct(names[..at])
+
     if seen.has(name) { return name }
     seen.add(name)
   }
