@@ -6,6 +6,7 @@ import ./src/answers
 import ./src/backward
 import ./src/blame
 import ./src/engine
+import ./src/names
 import ./src/plans
 import ./src/steps
 import ./src/suggestions
@@ -45,6 +46,12 @@ pub fn number(written: Str) -> Value? { values.number(written) }
 
 // Returns the pipeline's output.
 pub fn run(sources: Tables, pipeline: Pipeline) -> Table fails Problem {
+  // A pipeline is refused just if it names a table or column that isn't there, or repeats a column.
+  claim succeeds == names.is_valid(sources, pipeline)
+  claim if succeeds {
+    result.columns == names.columns_before(sources, pipeline, pipeline.steps.size)
+  }
+
   engine.run(sources, pipeline)
 }
 

@@ -1,6 +1,7 @@
 // Checks a pipeline's names against its tables, and turns them into positions.
 
 import json
+import ./names
 import ./steps { Condition, Join, JoinKind, Keep, Matcher, Overwrite, Pipeline, Step }
 import ./tables { Table }
 import ./values { Value }
@@ -68,9 +69,17 @@ pub fn Lookup.partners(self, cells: [Value]) -> [Size] { @index.get(pick(cells, 
 pub fn pick(cells: [Value], columns: [Size]) -> List<Value> { columns.map(at => cells[at]) }
 
 pub fn plan(sources: Tables, pipeline: Pipeline) -> Plan fails Problem {
+  claim succeeds == names.is_valid(sources, pipeline)
+  claim if succeeds {
+    result.output_columns == names.columns_before(sources, pipeline, pipeline.steps.size)
+  }
+
   start = sources.get(pipeline.from) else fail :unknown_table(pipeline.from)
   var layout = Layout { step: 0, columns: start.columns }, stages = List<Stage>()
   for at, step in pipeline.steps {
+    invariant layout.columns == names.columns_before(sources, pipeline, at)
+    invariant every done in 0..at { names.is_valid_step(sources, pipeline, done) }
+
     layout.step = at
     columns = copy layout.columns
     stages.push(Stage { columns, action: layout.advance(step, sources) })
@@ -85,6 +94,10 @@ type Layout { step: Size, columns: List<Text> }
 // Returns the step's action, and moves on to the columns that it leaves.
 fn Layout.advance(edit self, step: Step, sources: Tables) -> Action {
   from sources
+  spec after = names.columns_after(sources, old @columns, step)
+
+  claim succeeds == (names.are_known(sources, old @columns, step) and tables.are_distinct(after))
+  claim if succeeds { @columns == after }
 
   action: Action = match step {
     :filter(condition) => :filter([@check(condition)])
@@ -94,9 +107,9 @@ fn Layout.advance(edit self, step: Step, sources: Tables) -> Action {
       @columns[at] = to
       :rename
     }
-    :select(names) => {
-      kept = names.map(name => @position(name))
-      @columns = names
+    :select(listed) => {
+      kept = listed.map(name => @position(name))
+      @columns = listed
       :select(kept)
     }
     :join(join) => {
@@ -138,6 +151,13 @@ fn Layout.write(self, overwrite: Overwrite) -> Write {
 
 fn Layout.lookup(self, join: Join, sources: Tables) -> Lookup {
   from sources
+  claim succeeds == names.are_known(sources, @columns, :join(join))
+  claim if succeeds {
+    identical(result.table, sources[join.table])
+      and (every at in result.added { at < result.table.columns.size })
+      and result.added.map(at => result.table.columns[at])
+        == names.added_columns(join, result.table.columns)
+  }
 
   table = sources.get(join.table) else fail Problem.unknown_table(join.table)
   row_key = join.on.map(pair => @position(pair.0))
@@ -147,6 +167,12 @@ fn Layout.lookup(self, join: Join, sources: Tables) -> Lookup {
 
   var added = List<Size>()
   for at in 0..table.columns.size {
+    invariant every column in added { column < at }
+    invariant added.map(column => table.columns[column])
+      == names.added_columns(join, table.columns[..at])
+
+    prove table_key.has(at) == join.on.any(pair => pair.1 == table.columns[at])
+
     if join.kind != :anti and not table_key.has(at) { added.push(at) }
   }
 

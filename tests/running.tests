@@ -1,4 +1,4 @@
-import whynot { Condition, Join, Pipeline, Problem, int }
+import whynot { Condition, Join, Pipeline, Problem, Step, int }
 import ./shop { customers, deduplicate, filter, join, orders, overwrite, shop }
 
 // The output's header and rows, with a semicolon between each.
@@ -33,6 +33,24 @@ test "a name that's unknown or ambiguous is refused, even if no row gets that fa
   ])) fails Problem.unknown_column(2, "age")
   expect output(customers([:rename("age", "id")])) fails Problem.repeated_column(0, "id")
   expect output(customers([:select(["id", "id"])])) fails Problem.repeated_column(0, "id")
+}
+
+test "a refusal says which step has which misspelled name" {
+  typo = Condition { column: "Age", test: :equals(:null) }
+  steps: List<Step> = [
+    :filter(typo),
+    :filter_any([Condition { ..typo, column: "age" }, typo]),
+    :rename("Age", "years"),
+    :select(["id", "Age"]),
+    join("orders", "Age", "customer"),
+    join("orders", "id", "Age", :anti),
+    overwrite("id", :column("Age")),
+    overwrite("id", :value(:null), typo),
+    deduplicate("Age", :first),
+  ]
+  pipeline = customers([:rename("name", "who"), steps[each(0..9)]])
+  expect output(pipeline) fails Problem.unknown_column(1, "Age")
+  expect whynot.explain(shop(), pipeline, whynot.Record()) fails Problem.unknown_column(1, "Age")
 }
 
 test "each kind of join treats a row with no partner in its own way" {
