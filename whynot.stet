@@ -89,6 +89,13 @@ pub fn explain(sources: Tables, pipeline: Pipeline, expected: Record) -> Answer 
     }
   }
 
+  // Each is for a different simple filter that's blamed, and passes all that the filter did.
+  claim if succeeds and result is :lost(report) {
+    suggestions.are_ranked(report.suggestions) and every suggestion in report.suggestions {
+      suggestions.loosens_blamed_filter(pipeline, report.losses, suggestion)
+    }
+  }
+
   output = run(sources, pipeline)
   plan = plans.plan(sources, pipeline)
   goal = backward.described(plan, expected)

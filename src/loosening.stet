@@ -12,6 +12,13 @@ pub fn loosened(test: Test, value: Value) -> List<Test> {
     if test.passes(other) { result.any(looser => looser.passes(other)) }
   }
 
+  // An exception is for that value alone.
+  claim every other: Value {
+    if result.any(looser => looser.passes(other)) {
+      test.passes(other) or other == value or moves_bound(test, value)
+    }
+  }
+
   match test {
     :equals(other) => [:one_of([other, value])]
     :one_of(listed) => [:one_of(listed + [value])]
@@ -34,14 +41,16 @@ fn moves_bound(test: Test, value: Value) -> Bool {
 
 // The changes to one filter, numbered with the new bounds first and then the exceptions.
 pub type Changes {
-  column: Text,
-  matcher: Matcher,
+  pub readonly column: Text,
+  pub readonly matcher: Matcher,
   bounds: List<Value>,  // The nearest is first, so each passes all that the ones before it do.
   exceptions: Map<Value, Size>,  // With each one's position among the exceptions.
 }
 
 // Makes one change for each different value, all of which the filter has to reject.
 pub fn Changes.new(condition: Condition, rejected: [Value]) -> Changes {
+  claim result.column == condition.column and result.matcher.test == condition.test
+
   var bounds = List<Value>(), exceptions = Map<Value, Size>()
   for value in Set.of(rejected) {
     if moves_bound(condition.test, value) {
@@ -73,7 +82,22 @@ pub fn Changes.passing(self, value: Value) -> Span? {
 
 // Returns the step that takes the filter's place.
 pub fn Changes.replacement(self, change: Size) -> Step {
+  claim is_looser(result, @column, @matcher.test)
+
   value = @bounds.get(change) else @exceptions.keys()[change - @bounds.size]
   conditions = loosened(@matcher.test, value).map(test => Condition { column: @column, test })
   if conditions is [only] { :filter(only) } else { :filter_any(conditions) }
+}
+
+// The step is a filter that reads only this column, and passes every value that the test does.
+pub spec fn is_looser(step: Step, column: Text, test: Test) -> Bool {
+  conditions: [Condition] = match step {
+    :filter(only) => [only]
+    :filter_any(several) => several
+    else => return false
+  }
+
+  (every condition in conditions { condition.column == column }) and every value: Value {
+    if test.passes(value) { conditions.any(condition => condition.test.passes(value)) }
+  }
 }

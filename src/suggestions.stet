@@ -30,9 +30,20 @@ pub data Question {
 // Returns at most one suggestion for each blamed filter, with the fewest other rows first.
 pub fn suggest(question: Question, plan: Plan, goal: Pattern, losses: [Loss]) -> List<Suggestion> {
   claim every suggestion in result { is_confirmed(question, suggestion) }
+  claim every suggestion in result { loosens_blamed_filter(question.pipeline, losses, suggestion) }
+  claim are_ranked(result)
 
   var found = List<Suggestion>()
   for at, step in question.pipeline.steps {
+    invariant every suggestion in found { suggestion.step < at }
+    invariant every j in 0..found.size {
+      every i in 0..j { found[i].step < found[j].step }
+    }
+
+    invariant every suggestion in found {
+      loosens_blamed_filter(question.pipeline, losses, suggestion)
+    }
+
     :filter(condition) = step else continue
     rejected = losses.filter_map(loss => if loss.step == at {
       some(loss.row[condition.column])
@@ -52,6 +63,26 @@ pub fn suggest(question: Question, plan: Plan, goal: Pattern, losses: [Loss]) ->
   found.sorted_by(suggestion => suggestion.other_rows)
 }
 
+pub spec fn loosens_blamed_filter(
+  pipeline: Pipeline,
+  losses: [Loss],
+  suggestion: Suggestion,
+) -> Bool {
+  pipeline.steps.get(suggestion.step) is some(:filter(condition))
+    and losses.any(loss => loss.step == suggestion.step)
+    and loosening.is_looser(suggestion.replacement, condition.column, condition.test)
+}
+
+// No filter has two suggestions, and those with the fewest other rows come first.
+pub spec fn are_ranked(found: [Suggestion]) -> Bool {
+  every later in 0..found.size {
+    every earlier in 0..later {
+      found[earlier].step != found[later].step
+        and found[earlier].other_rows <= found[later].other_rows
+    }
+  }
+}
+
 pub fn Suggestion.applied_to(self, take pipeline: Pipeline) -> Pipeline {
   require @step < pipeline.steps.size
 
@@ -62,6 +93,9 @@ pub fn Suggestion.applied_to(self, take pipeline: Pipeline) -> Pipeline {
 // Runs the changed pipeline from the start. Returns none if it doesn't produce the expected row.
 fn rerun(question: Question, step: Size, take replacement: Step) -> Suggestion? {
   claim if result is some(suggestion) { is_confirmed(question, suggestion) }
+  claim if result is some(suggestion) {
+    suggestion.step == step and suggestion.replacement == old replacement
+  }
 
   var suggestion = Suggestion {
     step,
