@@ -18,9 +18,15 @@ pub type Origin =
   | unknown  // It could be any value.
   | absent   // It has no value, so it can meet no need.
 
-pub fn Pattern.fits(self, cells: [Value]) -> Bool { @needs.all(need => need.is_met_by(cells)) }
+pub fn Pattern.fits(self, cells: [Value]) -> Bool {
+  claim result == @admits(known(cells))
+
+  @needs.all(need => need.is_met_by(cells))
+}
 
 pub fn Need.is_met_by(self, cells: [Value]) -> Bool {
+  claim result == @admits(known(cells))
+
   @ways.any((columns, accepted) => accepted.has(pick(cells, columns)))
 }
 
@@ -28,20 +34,32 @@ pub fn Need.is_met_by(self, cells: [Value]) -> Bool {
 pub type Guess = List<Value?>
 
 pub fn Pattern.fits_guess(self, row: Guess) -> Bool {
-  @needs.all(need => {
-    need.ways.any(
-      (columns, accepted) => pick_known(row, columns) is some(key) and accepted.has(key)
-    )
-  })
+  claim result == @admits(row)
+
+  @needs.all(need => need.is_met_by_guess(row))
+}
+
+fn Need.is_met_by_guess(self, row: Guess) -> Bool {
+  claim result == @admits(row)
+
+  @ways.any((columns, accepted) => pick_known(row, columns) is some(key) and accepted.has(key))
 }
 
 pub fn pick_known(row: Guess, columns: [Size]) -> List<Value>? {
+  claim every values: List<Value> { (result == values) == holds(row, columns, values) }
+
   var picked = List<Value>()
   for at in columns { picked.push(try row[at]) }
   picked
 }
 
 pub fn Pattern.columns_read(self) -> Set<Size> {
+  claim every need in @needs {
+    every columns, _ in need.ways {
+      every at in columns { result.has(at) }
+    }
+  }
+
   var found = Set<Size>()
   for need in @needs {
     for columns, _ in need.ways { found.extend(columns) }
@@ -51,12 +69,36 @@ pub fn Pattern.columns_read(self) -> Set<Size> {
 }
 
 pub fn Need.accept(edit self, columns: [Size], take values: List<Value>) {
+  claim every row: Guess {
+    @admits(row) == ((old self).admits(row) or holds(row, columns, old values))
+  }
+
+  spec before = self
+  spec added = values
   @ways.get_or_insert(copy columns, Set()).add(values)
+  prove every c: List<Size> {
+    every v: List<Value> {
+      @has(c, v) == (before.has(c, v) or (c == columns and v == added))
+    }
+  }
 }
 
 // Returns a need that's met if either of the two is.
 pub fn Need.either(take self, other: Need) -> Need {
-  for columns, accepted in other.ways { @ways.get_or_insert(columns, Set()).add_all(accepted) }
+  claim every row: Guess {
+    result.admits(row) == ((old self).admits(row) or other.admits(row))
+  }
+
+  for columns, accepted in other.ways {
+    invariant every c: List<Size> {
+      every v: List<Value> {
+        @has(c, v) == ((old self).has(c, v) or (other.has(c, v) and not _rest.has(c)))
+      }
+    }
+
+    @ways.get_or_insert(columns, Set()).add_all(accepted)
+  }
+
   self
 }
 
@@ -76,13 +118,38 @@ pub fn Pattern.with_need(take self, take need: Need) -> Pattern {
 
 // Restates the pattern in terms of where each of its columns comes from.
 pub fn Pattern.traced(self, origins: [Origin]) -> Pattern {
+  claim every row: Guess {
+    every later: Guess {
+      if comes_from(later, origins, row) and @admits(later) { result.admits(row) }
+    }
+  }
+
   Pattern { needs: @needs.map(need => need.traced(origins)) }
 }
 
 pub fn Need.traced(self, origins: [Origin]) -> Need {
+  claim every row: Guess {
+    every later: Guess {
+      if comes_from(later, origins, row) and @admits(later) { result.admits(row) }
+    }
+  }
+
   var earlier = Need {}
   for columns, accepted in @ways {
+    invariant every c: List<Size> {
+      every v: List<Value> {
+        if @has(c, v) and not _rest.has(c) { earlier.covers(origins, c, v) }
+      }
+    }
+
+    spec so_far = earlier
     for values in accepted {
+      invariant every row: Guess {
+        if so_far.admits(row) { earlier.admits(row) }
+      }
+
+      invariant every v in accepted { _rest.has(v) or earlier.covers(origins, columns, v) }
+
       if traced_values(columns, values, origins) is some((sources, kept)) {
         earlier.accept(sources, kept)
       }
@@ -98,6 +165,14 @@ fn traced_values(
   values: [Value],
   origins: [Origin],
 ) -> (List<Size>, List<Value>)? {
+  claim every row: Guess {
+    every later: Guess {
+      if comes_from(later, origins, row) and holds(later, columns, values) {
+        result is some((earlier, needed)) and holds(row, earlier, needed)
+      }
+    }
+  }
+
   var sources = List<Size>(), kept = List<Value>()
   for at, column in columns {
     match origins[column] {
@@ -112,4 +187,53 @@ fn traced_values(
   }
 
   (sources, kept)
+}
+
+// The rest is for claims.
+
+pub spec fn Need.has(self, columns: List<Size>, values: List<Value>) -> Bool {
+  @ways.get(columns) is some(accepted) and accepted.has(values)
+}
+
+pub spec fn Pattern.admits(self, row: [Value?]) -> Bool {
+  every need in @needs { need.admits(row) }
+}
+
+pub spec fn Need.admits(self, row: [Value?]) -> Bool {
+  any columns: List<Size> {
+    any values: List<Value> { @has(columns, values) and holds(row, columns, values) }
+  }
+}
+
+pub spec fn holds(row: [Value?], columns: [Size], values: [Value]) -> Bool {
+  columns.size == values.size and every i, at in columns { cell(row, at) == values[i] }
+}
+
+pub spec fn cell(row: [Value?], at: Int) -> Value? {
+  if 0 <= at < row.size { row[at] } else { none }
+}
+
+pub spec fn known(cells: [Value]) -> [Value?] { cells.map(value => some(value)) }
+
+// Each value of the later row is one that its column's origin allows, given the earlier row.
+pub spec fn comes_from(later: [Value?], origins: [Origin], row: [Value?]) -> Bool {
+  every at, origin in origins {
+    if cell(later, at) is some(value) {
+      match origin {
+        :column(source) => cell(row, source) == value
+        :constant(written) => written == value
+        :unknown => true
+        :absent => false
+      }
+    }
+  }
+}
+
+// The need is met by any row from which a later one could come to hold these values.
+spec fn Need.covers(self, origins: [Origin], columns: [Size], values: [Value]) -> Bool {
+  every row: Guess {
+    every later: Guess {
+      if comes_from(later, origins, row) and holds(later, columns, values) { @admits(row) }
+    }
+  }
 }

@@ -53,14 +53,35 @@ pub fn Write.applies(self, cells: [Value]) -> Bool {
   check.passes(cells)
 }
 
-pub data Lookup {
-  kind: JoinKind,
-  name: Text,
-  table: read Table,
-  row_key: List<Size>,
-  table_key: List<Size>,
-  added: List<Size>,  // The table's columns that go on the end of a row.
+pub type Lookup {
+  pub readonly kind: JoinKind,
+  pub readonly name: Text,
+  pub readonly table: read Table,
+  pub readonly row_key: List<Size>,
+  pub readonly table_key: List<Size>,
+  pub readonly added: List<Size>,  // The table's columns that go on the end of a row.
+  pub readonly index: Map<List<Value>, List<Size>>,
+}
+  claim @row_key.size == @table_key.size
+  claim every at in @table_key + @added { at < @table.columns.size }
+  claim is_index(@index, @table.rows, @table_key)
+
+// Each key leads to just the records that have it, unless it has a null.
+spec fn is_index(
   index: Map<List<Value>, List<Size>>,
+  rows: [List<Value>],
+  columns: [Size],
+) -> Bool {
+  every key: List<Value> {
+    every record: Size {
+      (index.get(key) is some(records) and records.has(record))
+        == (rows.get(record) is some(cells) and has_key(cells, columns, key) and not key.has(:null))
+    }
+  }
+}
+
+spec fn has_key(cells: [Value], columns: [Size], key: [Value]) -> Bool {
+  key.size == columns.size and every i, at in columns { cells.get(at) == key[i] }
 }
 
 // Returns the positions of the table's records that have this row's key.
@@ -178,7 +199,10 @@ fn Layout.lookup(self, join: Join, sources: Tables) -> Lookup {
 
   var index = Map<List<Value>, List<Size>>()
   for record, cells in table.rows {
+    invariant is_index(index, table.rows[..record], table_key)
+
     key = pick(cells, table_key)
+    prove every other: List<Value> { has_key(cells, table_key, other) == (other == key) }
     if not key.has(:null) { index.get_or_insert(key, []).push(record) }
   }
 
