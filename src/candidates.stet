@@ -8,17 +8,18 @@ import ./backward { Trail, table_origins }
 import ./engine { Row }
 import ./patterns { Guess }
 import ./plans { Lookup, Plan, Write }
+import ./relevance
 import ./values { Value }
 
 pub type Finder {
   plan: read Plan,
   trail: read Trail,
-  columns_read: List<Set<Size>>,  // By each of the trail's patterns.
+  columns_read: List<Set<Size>>,  // Those that matter in each step's input, and in the output.
   settled: Map<(Size, Guess), Bool> = Map(),
 }
 
 pub fn Finder.new(plan: Plan, trail: Trail) -> Finder {
-  Finder { plan, trail, columns_read: trail.rows.map(pattern => pattern.columns_read()) }
+  Finder { plan, trail, columns_read: relevance.columns_read(plan, trail.rows[plan.stages.size]) }
 }
 
 // Says which of the rows that a step receives are candidates.

@@ -33,7 +33,7 @@ pub spec fn may_join(lookup: Lookup, row: [Value?], next: [Value?]) -> Bool {
 }
 
 pub spec fn may_write(write: Write, row: [Value?], next: [Value?]) -> Bool {
-  next == with_write(write, row) or next == without_write(write, row)
+  write.column <= row.size and (next == with_write(write, row) or next == without_write(write, row))
 }
 
 pub spec fn with_write(write: Write, row: [Value?]) -> [Value?] {
