@@ -39,11 +39,15 @@ pub data Trail {
   joined_records: Map<Size, Pattern>,  // For the table of the join at each of these steps.
 }
 
+pub spec fn Trail.goal(self) -> Pattern { @rows.last() else Pattern { needs: [] } }
+
+pub spec fn Trail.is_valid(self, plan: Plan) -> Bool {
+  @rows.size == plan.stages.size + 1 and (if @is_whole { is_carried(plan, @rows) })
+}
+
 // Candidates account for the whole description, alone or with the records that their keys lead to.
 pub fn whole_trail(plan: Plan, goal: Pattern) -> Trail {
-  claim result.is_whole
-    and is_carried(plan, result.rows)
-    and identical(result.rows[plan.stages.size], goal)
+  claim result.is_whole and result.is_valid(plan) and identical(result.goal(), goal)
 
   rows = carry(plan, goal, before_join)
   var joined_records = Map<Size, Pattern>()
@@ -62,6 +66,8 @@ pub fn whole_trail(plan: Plan, goal: Pattern) -> Trail {
 
 // Candidates hold their own table's part of the description, wherever their keys lead.
 pub fn partial_trail(plan: Plan, goal: Pattern) -> Trail {
+  claim not result.is_whole and result.is_valid(plan)
+
   rows = carry(plan, goal, before_any_partner)
   var joined_records = Map<Size, Pattern>()
   for step, stage in plan.stages {

@@ -27,6 +27,7 @@ pub type Reason =
 
 // Returns the losses in step order.
 pub fn follow(plan: Plan, trail: Trail) -> List<Loss> {
+  proved require trail.is_valid(plan)
   claim every loss in result { was_received(plan, loss) }
 
   var finder = Finder.new(plan, trail), losses = List<Loss>()

@@ -6,27 +6,63 @@
 
 import ./backward { Trail, table_origins }
 import ./engine { Row }
-import ./patterns { Guess }
+import ./patterns { Guess, Pattern, known }
 import ./plans { Lookup, Plan, Write }
+import ./prospects { could_become }
 import ./relevance
 import ./values { Value }
 
 pub type Finder {
-  plan: read Plan,
-  trail: read Trail,
+  pub readonly plan: read Plan,
+  pub readonly trail: read Trail,
   columns_read: List<Set<Size>>,  // Those that matter in each step's input, and in the output.
   settled: Map<(Size, Guess), Bool> = Map(),
 }
+  claim @trail.is_valid(@plan)
+  claim relevance.are_enough(@plan, @trail.goal(), @columns_read)
+  // A saved answer is the one that a new search would give.
+  claim every key, answer in @settled { answer == could_become(@plan, @trail.goal(), key.0, key.1) }
 
 pub fn Finder.new(plan: Plan, trail: Trail) -> Finder {
+  proved require trail.is_valid(plan)
+  claim identical(result.plan, plan) and identical(result.trail, trail)
+
   Finder { plan, trail, columns_read: relevance.columns_read(plan, trail.rows[plan.stages.size]) }
 }
 
 // Says which of the rows that a step receives are candidates.
 pub fn Finder.mark_rows(edit self, step: Size, rows: [Row]) -> List<Bool> {
-  rows.map(row => {
-    @trail.rows[step].fits(row.cells) and @confirms(step, row.cells.map(value => some(value)))
-  })
+  claim result.size == rows.size
+  claim if @trail.is_whole { are_marked(@plan, @trail.goal(), step, rows, result) }
+
+  var marks = List<Bool>()
+  for at, row in rows {
+    invariant marks.size == at
+    invariant if @trail.is_whole { are_marked(@plan, @trail.goal(), step, rows[..at], marks) }
+
+    marks.push(@mark_row(step, row))
+  }
+
+  marks
+}
+
+pub spec fn are_marked(plan: Plan, goal: Pattern, step: Int, rows: [Row], marks: [Bool]) -> Bool {
+  marks.size == rows.size and every at, row in rows {
+    marks[at] == could_become(plan, goal, step, known(row.cells))
+  }
+}
+
+fn Finder.mark_row(edit self, step: Size, row: Row) -> Bool {
+  claim if @trail.is_whole {
+    result == could_become(@plan, @trail.goal(), step, known(row.cells))
+  }
+
+  fits = @trail.rows[step].fits(row.cells)
+  proof if @trail.is_whole {
+    backward.rules_out_no_candidate(@plan, @trail.rows, step, known(row.cells))
+  }
+
+  fits and @confirms(step, row.cells.map(value => some(value)))
 }
 
 // Says which records of a step's joined table are candidates.
@@ -43,22 +79,37 @@ pub fn Finder.mark_records(edit self, step: Size, lookup: Lookup) -> List<Bool> 
 }
 
 fn Finder.confirms(edit self, step: Size, take row: Guess) -> Bool {
+  claim result == (not @trail.is_whole or could_become(@plan, @trail.goal(), step, old row))
+
   not @trail.is_whole or @can_become(step, row)
 }
 
 // Whether the row would end up as described, if every step from this one on went its way.
 fn Finder.can_become(edit self, step: Size, take row: Guess) -> Bool {
-  if not @trail.rows[step].fits_guess(row) { return false }
+  proved require @trail.is_whole
+  claim result == could_become(@plan, @trail.goal(), step, old row)
+
+  fits = @trail.rows[step].fits_guess(row)
+  proof backward.rules_out_no_candidate(@plan, @trail.rows, step, row)
+  if not fits { return false }
   if step == @plan.stages.size { return true }
 
   // Rows that differ only in columns that don't matter share one search.
   for at in 0..row.size {
+    invariant relevance.agree(old row, row, @columns_read[step])
+
     if not @columns_read[step].has(at) { row[at] = none }
   }
 
+  proof relevance.other_columns_are_ignored(@plan, @trail.goal(), @columns_read, step, old row, row)
+  proof relevance.other_columns_are_ignored(@plan, @trail.goal(), @columns_read, step, row, old row)
   if @settled.get((step, row)) is some(answer) { return answer }
   var answer = false
-  for next in take @outcomes(step, row) {
+  outcomes = @outcomes(step, row)
+  spec all = outcomes
+  for at, next in take outcomes {
+    invariant answer == any done in all[..at] { could_become(@plan, @trail.goal(), step + 1, done) }
+
     // allow(may-not-terminate): Each call is for a later step, so the pipeline limits the depth.
     answer = answer or @can_become(step + 1, next)
   }
@@ -68,12 +119,37 @@ fn Finder.can_become(edit self, step: Size, take row: Guess) -> Bool {
 }
 
 fn Finder.outcomes(self, step: Size, row: Guess) -> List<Guess> {
+  require row.size == @plan.stages[step].columns.size
+  claim could_become(@plan, @trail.goal(), step, row)
+    == any next in result { could_become(@plan, @trail.goal(), step + 1, next) }
+
   match @plan.stages[step].action {
     :filter(_) | :rename | :deduplicate(_, _) => [row]
     :select(kept) => [kept.map(at => row[at])]
     :overwrite(write) => with_and_without(write, row)
     :join(lookup) => {
       is_needed = @columns_read[step + 1].any(at => at >= row.size)
+      prove every cells in lookup.table.rows {
+        if not is_needed
+            and could_become(
+              @plan,
+              @trail.goal(),
+              step + 1,
+              prospects.with_partner(lookup, row, cells),
+            ) {
+          could_become(@plan, @trail.goal(), step + 1, prospects.without_partner(lookup, row))
+        }
+      } by {
+        relevance.other_columns_are_ignored(
+          @plan,
+          @trail.goal(),
+          @columns_read,
+          step + 1,
+          prospects.with_partner(lookup, row, cells),
+          prospects.without_partner(lookup, row),
+        )
+      }
+
       partners = if is_needed { with_each_partner(lookup, row) } else { [] }
 
       // A left join could have found nothing. An inner join could have found some other partner,
@@ -85,17 +161,35 @@ fn Finder.outcomes(self, step: Size, row: Guess) -> List<Guess> {
 }
 
 fn with_and_without(write: Write, take row: Guess) -> List<Guess> {
-  if write.column == row.size { row.push(some(Value.null)) }
-  var written = copy row
-  written[write.column] = match write.to {
+  claim every next: Guess {
+    result.has(next) == prospects.may_write(write, old row, next)
+  }
+
+  new_value: Value? = match write.to {
     :value(value) => some(value)
     :column(at) => row[at]
   }
 
+  if write.column == row.size { row.push(some(Value.null)) }
+  var written = copy row
+  written[write.column] = new_value
   [written, row]
 }
 
 fn with_each_partner(lookup: Lookup, row: Guess) -> List<Guess> {
+  claim every next in result {
+    any cells in lookup.table.rows {
+      prospects.is_partner(lookup, row, cells)
+        and next == prospects.with_partner(lookup, row, cells)
+    }
+  }
+
+  claim every cells in lookup.table.rows {
+    if prospects.is_partner(lookup, row, cells) {
+      any next in result { next == prospects.with_partner(lookup, row, cells) }
+    }
+  }
+
   key = patterns.pick_known(row, lookup.row_key) else return []
   records = lookup.index.get(key) else return []
   records.map(record => row + lookup.added.map(at => some(lookup.table.rows[record][at])))
