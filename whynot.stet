@@ -7,6 +7,7 @@ import ./src/backward
 import ./src/blame
 import ./src/engine
 import ./src/names
+import ./src/patterns
 import ./src/plans
 import ./src/steps
 import ./src/suggestions
@@ -79,6 +80,26 @@ pub fn explain(sources: Tables, pipeline: Pipeline, expected: Record) -> Answer 
     every loss in result.losses() { blame.was_received(plans.plan(sources, pipeline), loss) }
   }
 
+  // It passes on nothing from the candidate that could become the row, and every row that's
+  // stopped in that way is reported.
+  claim if succeeds and result is :lost(report) {
+    not report.losses.is_empty()
+      and blame.is_exact(
+        report.losses,
+        plans.plan(sources, pipeline),
+        backward.described(plans.plan(sources, pipeline), expected),
+      )
+  }
+
+  // No possible source goes unexplained, and the last two answers are only given if there's none.
+  claim if succeeds and result is not :present(_) {
+    blame.explains_all(
+      if result is :lost(report) { report.losses } else { [] },
+      plans.plan(sources, pipeline),
+      backward.described(plans.plan(sources, pipeline), expected),
+    )
+  }
+
   // Each suggestion produces the row, and its counts are right.
   claim if succeeds and result is :lost(report) {
     every suggestion in report.suggestions {
@@ -103,6 +124,11 @@ pub fn explain(sources: Tables, pipeline: Pipeline, expected: Record) -> Answer 
   if not found.is_empty() { return :present(found) }
 
   losses = blame.follow(plan, backward.whole_trail(plan, goal))
+  prove every row in engine.received(plan, plan.stages.size) {
+    not goal.admits(patterns.known(row.cells))
+  }
+
+  proof blame.none_is_unexplained(losses, plan, goal, 0)
   if not losses.is_empty() {
     question = suggestions.Question { sources, pipeline, expected, output }
     return :lost(Report { losses, suggestions: suggestions.suggest(question, plan, goal, losses) })

@@ -15,6 +15,11 @@ pub data Row {
 }
 
 pub fn first_rows(plan: Plan) -> List<Row> {
+  claim result.map(row => row.cells.value) == plan.start.rows
+  claim every at, row in result {
+    row.sources.value is [source] and source.table == plan.from and source.record == at
+  }
+
   List.filled_by(plan.start.rows.size, record => Row {
     cells: Frozen.of(plan.start.rows[record]),
     sources: Frozen<List<Source>>.of([Source { table: plan.from, record }]),
@@ -39,11 +44,23 @@ pub spec fn received(plan: Plan, step: Int) -> [Row] {
   apply(plan.stages[step - 1].action, received(plan, step - 1))
 }
 
+// Each child has a parent among the rows, and its sources begin with that parent's.
+spec fn descend_from(children: [Row], rows: [Row]) -> Bool {
+  every child in children {
+    rows.get(child.parent) is some(parent)
+      and parent.sources.value.is_prefix_of(child.sources.value)
+  }
+}
+
+// The table's rows are those that the last step passes on.
+pub spec fn is_output(plan: Plan, table: Table) -> Bool {
+  table.columns == plan.output_columns
+    and table.rows == received(plan, plan.stages.size).map(row => row.cells.value)
+}
+
 pub fn run(sources: Tables, pipeline: Pipeline) -> Table fails Problem {
   claim succeeds == (plans.plan(sources, pipeline) succeeds)
-  claim if succeeds {
-    result.columns == plans.plan(sources, pipeline).output_columns
-  }
+  claim if succeeds { is_output(plans.plan(sources, pipeline), result) }
 
   plan = plans.plan(sources, pipeline)
   var rows = List<List<Value>>()
@@ -53,6 +70,8 @@ pub fn run(sources: Tables, pipeline: Pipeline) -> Table fails Problem {
 
 // Returns the rows that a step passes on, in the order of their parents.
 pub fn apply(action: Action, rows: [Row]) -> List<Row> {
+  claim descend_from(result, rows)
+
   winners = winners_of(action, rows)
   var passed = List<Row>()
   for parent, row in rows {

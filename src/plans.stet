@@ -92,6 +92,10 @@ pub fn pick(cells: [Value], columns: [Size]) -> List<Value> { columns.map(at => 
 pub fn plan(sources: Tables, pipeline: Pipeline) -> Plan fails Problem {
   claim succeeds == names.is_valid(sources, pipeline)
   claim if succeeds {
+    result.from == pipeline.from and identical(result.start, sources[pipeline.from])
+  }
+
+  claim if succeeds {
     result.output_columns == names.columns_before(sources, pipeline, pipeline.steps.size)
   }
 
