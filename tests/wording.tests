@@ -1,5 +1,7 @@
 import json
-import whynot { Condition, Pipeline, Record, int }
+import whynot {
+  Condition, Deduplicate, Join, Pipeline, Problem, Record, Step, TableProblem, Test, int,
+}
 import ./shop { customers, deduplicate, filter, join, orders, overwrite, shop }
 
 fn words(pipeline: Pipeline, expected: Str) -> Text {
@@ -39,6 +41,66 @@ test "an overwrite is shown with its condition" {
   lines = words(customers([overwrite("name", :value(:null), minor)]), `{"name": "Ann"}`)
   expect lines.contains("overwrite name with null when age < 18:")
   expect lines.ends_with(`has its name changed from "Ann" to null`)
+}
+
+// The line that names the step which loses Bo, and the line that gives the reason.
+fn losing_bo(step: Step) -> Text {
+  lines = words(customers([step]), `{"name": "Bo"}`).lines()
+  "{lines[1].trim_prefix("Lost at steps[0], ")} {lines[3].trim()}"
+}
+
+fn on_city(test: Test) -> Text {
+  losing_bo(filter("city", test)).trim_suffix(": doesn't pass")
+}
+
+test "each test is shown as what it does" {
+  expect on_city(:equals(int(7))) == "filter city = 7"
+  expect on_city(:not_equals(:text("York"))) == `filter city != "York"`
+  expect on_city(:one_of([:null, :bool(true)])) == "filter city in [null,true]"
+  expect on_city(:none_of([:text("York")])) == `filter city not in ["York"]`
+  expect on_city(:at_least(int(7))) == "filter city >= 7"
+  expect on_city(:above(int(7))) == "filter city > 7"
+  expect on_city(:at_most(int(7))) == "filter city <= 7"
+  expect on_city(:below(int(7))) == "filter city < 7"
+  expect on_city(:contains("x")) == `filter city contains "x"`
+  expect on_city(:starts_with("o")) == `filter city starts with "o"`
+}
+
+test "each step that can be blamed is shown with its reason" {
+  expect losing_bo(:filter_any([])) == "filter out everything: doesn't pass"
+  expect losing_bo(join("opted_out", "email", "email", :anti))
+    == "anti join with opted_out on email = opted_out.email: is excluded by opted_out[0]"
+  expect losing_bo(:join(Join { table: "cities", on: [], kind: :anti }))
+    == "anti join with cities on any row: is excluded by cities[0]"
+  expect losing_bo(overwrite("name", :column("city")))
+    == `overwrite name with city: has its name changed from "Bo" to "York"`
+  last_of_all = Deduplicate { key: [], keep: :last }
+  expect losing_bo(:deduplicate(last_of_all)).ends_with(": is replaced by customers[4]")
+  expect words(customers([deduplicate("email", :first)]), `{"name": "Di"}`)
+    .contains("keep the first row for each email:")
+  minor = Condition { column: "age", test: :below(int(18)) }
+  expect words(customers([overwrite("name", :value(:null), minor)]), `{"id": 2, "name": null}`)
+    .ends_with("doesn't meet the condition, so its name isn't written")
+}
+
+test "a suggestion is shown as the filter that it would make" {
+  expect words(customers([filter("age", :above(int(17)))]), `{"name": "Di"}`).lines()[4..] == [
+    "Change steps[0] to filter age > 17 or age = null:",
+    "  a rerun produces the row, and admits 0 other rows",
+  ]
+  expect words(customers([filter("id", :not_equals(int(2)))]), `{"name": "Bo"}`)
+    .contains("Change steps[0] to filter id is anything:")
+}
+
+test "a refusal names what's wrong" {
+  expect "{Problem.unknown_table("a")}" == `there's no table "a"`
+  expect "{Problem.unknown_column(2, "a")}" == `steps[2] has no column "a" to read`
+  expect "{Problem.repeated_column(2, "a")}" == `steps[2] makes a second column "a"`
+  expect "{Problem.not_in_output("a")}" == `the output has no column "a"`
+  expect "{TableProblem.repeated_column("a")}" == `two columns are named "a"`
+  expect "{TableProblem.unknown_column("a")}" == `there's no column "a"`
+  expect "{TableProblem.wrong_width(2)}" == "rows[2] doesn't have one value for each column"
+  expect "{TableProblem.not_a_number("a", 2)}" == `"a" isn't a number on line 2`
 }
 
 test "with no source, the answer says where each value was looked for" {
