@@ -112,6 +112,7 @@ fn step_text(step: Step) -> Text {
       when = overwrite.when.map(condition => " when {condition_text(condition)}") else ""
       "overwrite {overwrite.column} with {to}{when}"
     }
+    :deduplicate(rule) if rule.key.is_empty() => "keep only the {rule.keep.name} row"
     :deduplicate(rule) => "keep the {rule.keep.name} row for each {rule.key.join(", ")}"
   }
 }

@@ -75,7 +75,8 @@ test "each step that can be blamed is shown with its reason" {
   expect losing_bo(overwrite("name", :column("city")))
     == `overwrite name with city: has its name changed from "Bo" to "York"`
   last_of_all = Deduplicate { key: [], keep: :last }
-  expect losing_bo(:deduplicate(last_of_all)).ends_with(": is replaced by customers[4]")
+  expect losing_bo(:deduplicate(last_of_all))
+    == "keep only the last row: is replaced by customers[4]"
   expect words(customers([deduplicate("email", :first)]), `{"name": "Di"}`)
     .contains("keep the first row for each email:")
   minor = Condition { column: "age", test: :below(int(18)) }
