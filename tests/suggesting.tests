@@ -91,3 +91,9 @@ test "the filter whose change admits the fewest other rows comes first" {
 
   expect suggestions(pipeline, `{"name": "Ann"}`, sources).map(it => it.step) == [1, 0]
 }
+
+test "filters whose changes admit equally many rows are listed by step" {
+  pipeline = customers([filter("id", :not_equals(int(3))), filter("id", :not_equals(int(1)))])
+  found = suggestions(pipeline, `{"city": "Leeds"}`)
+  expect found.map(it => (it.step, it.other_rows)) == [(0, 0), (1, 0)]
+}
