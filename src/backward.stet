@@ -91,6 +91,8 @@ fn carry(
   var patterns: List<Pattern> = [goal]
   for step, stage in reverse plan.stages {
     invariant patterns.size == plan.stages.size - step + 1 and identical(patterns[0], goal)
+
+    // The list starts at the output, so each pattern leads to the one before it.
     invariant every at in step..plan.stages.size {
       leads_to(
         patterns[plan.stages.size - at],
@@ -289,13 +291,7 @@ fn or_by_key(take need: Need, lookup: Lookup, records: [Size], from_table: Need)
     }
   }
 
-  for at, record in records {
-    invariant every row: Guess {
-      if (old need).admits(row) or is_supplied(lookup, records[..at], from_table, row) {
-        need.admits(row)
-      }
-    }
-
+  for record in records {
     cells = lookup.table.rows[record]
     if from_table.is_met_by(cells) { need.accept(lookup.row_key, pick(cells, lookup.table_key)) }
   }

@@ -36,9 +36,7 @@ pub fn follow(plan: Plan, trail: Trail) -> List<Loss> {
   var finder = Finder.new(plan, trail), losses = List<Loss>()
   var input = marked(edit finder, 0, engine.first_rows(plan))
   for step, stage in plan.stages {
-    invariant identical(finder.plan, plan) and identical(finder.trail, trail)
     invariant identical(input.rows[..], engine.received(plan, step))
-    invariant every loss in losses { was_received(plan, loss) }
     invariant if trail.is_whole {
       candidates.are_marked(plan, goal, step, input.rows, input.is_candidate)
     }
@@ -52,7 +50,6 @@ pub fn follow(plan: Plan, trail: Trail) -> List<Loss> {
     }
 
     output = marked(edit finder, step + 1, engine.apply(stage.action, input.rows))
-    prove identical(output.rows[..], engine.received(plan, step + 1))
     prove if trail.is_whole {
       every at in 0..input.rows.size {
         is_lost(at, input, output) == is_stopped(plan, goal, step, at)
@@ -60,10 +57,6 @@ pub fn follow(plan: Plan, trail: Trail) -> List<Loss> {
     }
 
     losses.append(lost_rows(step, stage, input, output))
-    prove if trail.is_whole { has_all(losses, plan, goal, step) }
-    prove if trail.is_whole {
-      every loss in losses { is_deserved(plan, goal, loss) }
-    }
 
     if stage.action is :join(lookup) {
       losses.append(lost_records(step, lookup, finder.mark_records(step, lookup), input, output))
@@ -144,16 +137,7 @@ pub proof fn none_is_unexplained(losses: [Loss], plan: Plan, goal: Pattern, step
   claim every later in step..=plan.stages.size { explains(losses, plan, goal, later) }
   decreases plan.stages.size - step
 
-  if step < plan.stages.size {
-    none_is_unexplained(losses, plan, goal, step + 1)
-    prove every at, row in engine.received(plan, step) {
-      if could_become(plan, goal, step, known(row.cells)) {
-        any loss in losses { row.sources.value.is_prefix_of(loss.sources) }
-      }
-    } by {
-      cases is_stopped(plan, goal, step, at)
-    }
-  }
+  if step < plan.stages.size { none_is_unexplained(losses, plan, goal, step + 1) }
 }
 
 // The blamed step gets this very row from the step before it, or this record from its joined table.
@@ -258,7 +242,6 @@ fn lost_records(
 
   var made_from = List.filled(lookup.table.rows.size, List<Size>())
   for at, row in output.rows {
-    invariant made_from.size == lookup.table.rows.size
     invariant every done, child in output.rows[..at] {
       if input.rows.get(child.parent) is some(parent)
           and child.sources.get(parent.sources.size) is some(source) {

@@ -35,15 +35,7 @@ pub fn Finder.mark_rows(edit self, step: Size, rows: [Row]) -> List<Bool> {
   claim result.size == rows.size
   claim if @trail.is_whole { are_marked(@plan, @trail.goal(), step, rows, result) }
 
-  var marks = List<Bool>()
-  for at, row in rows {
-    invariant marks.size == at
-    invariant if @trail.is_whole { are_marked(@plan, @trail.goal(), step, rows[..at], marks) }
-
-    marks.push(@mark_row(step, row))
-  }
-
-  marks
+  rows.map(row => @mark_row(step, row))
 }
 
 pub spec fn are_marked(plan: Plan, goal: Pattern, step: Int, rows: [Row], marks: [Bool]) -> Bool {

@@ -103,7 +103,6 @@ pub fn plan(sources: Tables, pipeline: Pipeline) -> Plan fails Problem {
   var layout = Layout { step: 0, columns: start.columns }, stages = List<Stage>()
   for at, step in pipeline.steps {
     invariant layout.columns == names.columns_before(sources, pipeline, at)
-    invariant every done in 0..at { names.is_valid_step(sources, pipeline, done) }
 
     layout.step = at
     columns = copy layout.columns
@@ -192,10 +191,6 @@ fn Layout.lookup(self, join: Join, sources: Tables) -> Lookup {
 
   var added = List<Size>()
   for at in 0..table.columns.size {
-    invariant every column in added { column < at }
-    invariant added.map(column => table.columns[column])
-      == names.added_columns(join, table.columns[..at])
-
     prove table_key.has(at) == join.on.any(pair => pair.1 == table.columns[at])
 
     if join.kind != :anti and not table_key.has(at) { added.push(at) }

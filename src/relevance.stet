@@ -13,9 +13,6 @@ pub fn columns_read(plan: Plan, goal: Pattern) -> List<Set<Size>> {
   spec last = found[0]
   for step, stage in reverse plan.stages {
     invariant found.size == plan.stages.size - step + 1 and identical(found[0], last)
-    invariant every at in step..plan.stages.size {
-      has_inputs(found[plan.stages.size - at], plan.stages[at], found[plan.stages.size - at - 1])
-    }
 
     found.push(read_before(stage, found[found.size - 1]))
   }

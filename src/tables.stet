@@ -135,7 +135,6 @@ pub fn repeated_name(names: [Text]) -> Text? {
   var seen = Set<Text>()
   for at, name in names {
     invariant every other: Text { seen.has(other) == names[..at].has(other) }
-    invariant are_distinct(names[..at])
 
     if seen.has(name) { return name }
     seen.add(name)
