@@ -23,6 +23,9 @@ SPEC.md is a short brief. These are the readings that were chosen.
 - An empty description is met by any row.
 - A row is a candidate if it would become the described one had each filter, anti join, duplicate and overwrite gone its way, or had a left join found nothing. So an overwrite can be blamed for not happening.
 - A joined table's record is a candidate of its own if it can supply the whole description, and gives more than the key.
+- A row that's given a described value by an overwrite, or by a left join's nulls, holds that part of the description from then on, so it can be a partial match.
+- An anti join's table is never searched, and its records are never candidates.
+- A table that's joined with itself can have one record reported twice at that step: as a row, and as a joined record.
 - A record that a join makes into several rows has a loss for each of them that's a candidate.
 - Losses are listed by step, and then in row order, with a joined table's records last.
 - Each blamed simple filter gets at most one suggestion, and those with the fewest other rows come first, and then by step. `filter_any` gets none.

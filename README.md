@@ -60,16 +60,36 @@ A `Table` comes from `Table.from_csv`, `from_json`, `of_records` or `new`. A val
 
 The tests are `equals`, `not_equals`, `one_of`, `none_of`, `at_least`, `above`, `at_most`, `below`, `contains` and `starts_with`. There are no steps for totals, unions or computed values.
 
-Everything is held in memory. With a million records and six steps, a question takes 1 to 4 seconds, and the process needs about 2.5 GB.
+Everything is held in memory. With a million records and six steps, a question takes 1 to 10 seconds, depending on the question and the machine, and the process needs about 2.5 GB.
 
 ## What's proved
-These hold for every call that returns, and are about the output of this package's own `run`.
-- The answer is `:present` exactly when the output has a row with all of the expected values.
-- A question is refused exactly when `run` refuses its pipeline, or it names a column that the output lacks.
-- A blamed step really receives the candidate, with the values and sources that are reported.
-- Given which rows are candidates, the search for a step's losses picks exactly those from which the step makes no candidate. Deciding which rows are candidates, and that every loss reaches the answer, are only tested.
-- A suggestion's pipeline produces the expected row, and its three counts are the real difference between the outputs. That's because each is rerun, so this rule is checked on every call.
-- A loosened test passes the value that it was loosened for, and all that it passed before.
+These hold for every call that returns, and are about the rows that this package's own steps produce. A *candidate* is a row that would become the expected one if each later step went its way, as src/prospects.stet defines.
+
+**Presence and refusals**
+- The answer is `:present` exactly when the output has a row with all of the expected values. It lists all of those rows, in order, and no others.
+- A question is refused exactly when it names a table or column that isn't there, or a step makes two columns of one name. Which `Problem` it gets is only tested.
+
+**Losses**
+- A blamed step really receives the row or joined record, with the values and sources that are reported.
+- In a `:lost` answer, each reported row is a candidate, and the blamed step makes no candidate from it. Every row that a step stops in that way is reported.
+- Unless the row is present, every candidate, such as a record of the first table, is followed to a loss that has its sources. So the answer is `:partial_matches` or `:no_source` only if no step receives a candidate. What those two list is only tested.
+- A joined table's record is in a `:lost` answer by itself only if the join makes no candidate from it. Choosing which of those records to report is only tested.
+
+**Suggestions**
+- Each one replaces a blamed simple filter with a filter on the same column, which passes every value that the old one did.
+- No filter has two, and those with the fewest other rows come first.
+
+## What's checked on every call
+A suggestion's pipeline produces the expected row, and its three counts are the real difference between the outputs. That's because each is rerun before it's offered, and it's proved that none skips the rerun or is miscounted.
+
+Indexes are also checked as the code runs, so a bug there would panic. It isn't proved that the package never panics.
 
 ## What's only tested
-Random questions are compared with a slow, plain model in tests/. That covers what each step does, which rows are candidates, that a blamed step passes on nothing that could become the row, the reason that's given, and that a suggestion is offered whenever one works and is the smallest. Reading tables, refusing bad names, which records are partial matches, and the wording are tested by examples. test/large.stet asks about 200,000 records.
+Random questions are compared with a slow, plain model in tests/, which calls none of the package's functions. They include self-joins, empty keys and every kind of value. That covers:
+- What each step and each test does, and that a step's names lead to the right columns. The proofs take these as given.
+- A loss's reason, the order of the losses, and that none is listed twice.
+- Which joined records are reported. The model says which have to be and which mustn't be, and leaves open a record whose key alone could also supply the description.
+- Just which rows and records are in `:partial_matches`, and each search and count in `:no_source`.
+- That a suggestion is offered whenever one works, that it's the smallest, and how ties are settled.
+
+Reading tables, the `Problem` for each bad name, and the wording are tested by examples. test/large.stet asks about 200,000 records.
