@@ -28,3 +28,7 @@ test "bad CSV is refused" {
   expect Table.from_csv("id\n1\n", numbers: ["ID"]) fails TableProblem.unknown_column("ID")
   expect Table.from_csv("id\n1,2\n") fails csv.ParseError { .. }
 }
+
+test "a blank line is an empty cell if the CSV has one column" {
+  expect Table.from_csv("email\na\n\nb\n").rows == [[:text("a")], [:null], [:text("b")]]
+}
