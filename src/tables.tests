@@ -32,3 +32,25 @@ test "bad CSV is refused" {
 test "a blank line is an empty cell if the CSV has one column" {
   expect Table.from_csv("email\na\n\nb\n").rows == [[:text("a")], [:null], [:text("b")]]
 }
+
+type Cell = empty | word | space | two_lines
+type Width = Int where 1 <= it <= 3
+
+table cell_text(cell: Cell) -> (Text, Value) {
+  :empty     => ("", :null)
+  :word      => ("a", :text("a"))
+  :space     => (" ", :text(" "))
+  :two_lines => ("\"a\n\nb\"", :text("a\n\nb"))
+}
+
+test "every record of a CSV is read, in its place" (drawn: List<[Cell; 3]>, width: Width) {
+  ending = each("\n", "\r\n")
+  columns: List<Text> = ["x", "y", "z"][..width].map(name => name)
+  records = drawn.map(cells => cells[..width].map(cell_text))
+  var text = each("", "\u{feff}", ending) + columns.join(",") + ending
+  for record in records { text.add(record.map(cell => cell.0).join(",") + ending) }
+
+  table = Table.from_csv(text)
+  expect table.columns == columns
+  expect table.rows == records.map(record => record.map(cell => cell.1))
+}
