@@ -20,6 +20,7 @@ SPEC.md is a short brief. These are the readings that were chosen.
 - A join key with a null matches nothing, but nulls are the same key when duplicates are removed.
 - A join or a rename that would give two columns one name is refused, and never overwrites silently.
 - An empty CSV cell is null. So is a field that a JSON record lacks, and a new column where its overwrite doesn't apply.
+- A blank line after a CSV's header is a record with a null if there's one column, even at the end. Otherwise it's skipped.
 - An empty description is met by any row.
 - A row is a candidate if it would become the described one had each filter, anti join, duplicate and overwrite gone its way, or had a left join found nothing. So an overwrite can be blamed for not happening.
 - A joined table's record is a candidate of its own if it can supply the whole description, and gives more than the key.

@@ -4,6 +4,8 @@ import csv
 import json
 import ./values { Record, Value }
 
+const byte_order_mark = "\u{feff}"
+
 // Every row has a value for each column, and no two columns have one name.
 pub type Table { pub readonly columns: List<Text>, pub readonly rows: List<List<Value>> }
   claim every row in @rows { row.size == @columns.size }
@@ -61,8 +63,19 @@ pub fn Table.from_csv(text: Str, numbers: [Str] = [], separator: csv.Separator =
     if not columns.has(name) { fail TableProblem.unknown_column(name) }
   }
 
+  // That reader skips blank lines, but with one column, each is a record whose cell is empty.
+  if columns.size == 1 {
+    through_header = reader.row_number
+    reader = csv.reader_with_blank_lines(text.trim_prefix(byte_order_mark), separator)
+    for _ in 0..through_header { _ = reader.next() }
+  }
+
   is_number = columns.map(name => numbers.has(name))
   while reader.next() {
+    if reader.row.size != columns.size {
+      fail csv.ParseError { line: reader.line, kind: :wrong_cell_count }
+    }
+
     var row = List<Value>()
     for at, cell in reader.row {
       row.push(

@@ -26,11 +26,13 @@ test "only the listed CSV columns are numbers" {
 test "bad CSV is refused" {
   expect Table.from_csv("id\n1\nx\n", numbers: ["id"]) fails TableProblem.not_a_number("id", 3)
   expect Table.from_csv("id\n1\n", numbers: ["ID"]) fails TableProblem.unknown_column("ID")
-  expect Table.from_csv("id\n1,2\n") fails csv.ParseError { .. }
+  expect Table.from_csv("id\n1,2\n") fails csv.ParseError { line: 2, kind: :wrong_cell_count }
+  expect Table.from_csv("\nid\n\nx\n", numbers: ["id"]) fails TableProblem.not_a_number("id", 4)
 }
 
 test "a blank line is an empty cell if the CSV has one column" {
   expect Table.from_csv("email\na\n\nb\n").rows == [[:text("a")], [:null], [:text("b")]]
+  expect Table.from_csv("a,b\n\n1,\n\n").rows == [[:text("1"), :null]]
 }
 
 type Cell = empty | word | space | two_lines
