@@ -1,28 +1,33 @@
 // Sets of positions, kept as runs so that a long run costs no more than a short one.
 
+import sorted { SortedMap }
+
 // The positions from `start` up to, but not including, `end`.
 pub data Span { start: Int, end: Int } where start < end
 
-// The spans are in order, and none of them touch.
-pub type Covered { spans: List<Span> = [] }
+// Each span's start is listed under its end. None of them touch.
+pub type Covered { starts: SortedMap<Int, Int> }
 
-pub fn Covered.new() -> Covered { Covered {} }
+pub fn Covered.new() -> Covered { Covered { starts: SortedMap.new() } }
 
 // Adds a span, and returns the parts of it that weren't covered yet.
 pub fn Covered.cover(edit self, span: Span) -> List<Span> {
-  first = @spans.partition_point(other => other.end < span.start)
-  end = @spans.partition_point(other => other.start <= span.end)
   var fresh = List<Span>(), from = span.start, merged = span
-  for other in @spans[first..end] {
+  while @first_touching(span) is some(other) {
     if from < other.start { fresh.push(Span { start: from, end: other.start }) }
     from = other.end
     merged = Span { start: min(merged.start, other.start), end: max(merged.end, other.end) }
+    _ = @starts.remove(other.end)
   }
 
   if from < span.end { fresh.push(Span { start: from, end: span.end }) }
-  @spans.remove_range(first, end)
-  @spans.insert(first, merged)
+  _ = @starts.put(merged.end, merged.start)
   fresh
+}
+
+fn Covered.first_touching(self, span: Span) -> Span? {
+  entry = try @starts.iter().at_least(span.start).first()
+  if entry.value <= span.end { Span { start: entry.value, end: entry.key } } else { none }
 }
 
 // Returns how many of the spans have each position below `size`.
