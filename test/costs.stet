@@ -4,16 +4,32 @@
 import json
 import unix
 import whynot {
-  Answer, Condition, Deduplicate, Keep, Pipeline, Record, Step, Table, Tables, Test, Value, int,
+  Answer, Condition, Deduplicate, Join, JoinKind, Keep, Pipeline, Record, Step, Table, Tables, Test,
+  Value, int,
 }
 
 // The ten customers who spend the most are on the gold plan, and the rest are on the basic one.
-fn shop(size: Size) -> Tables {
-  customers: List<List<Value>> = List.filled_by(size, id => {
-    [int(id), int(id), int(id % 2), :text(if id >= size - 10 { "gold" } else { "basic" })]
+fn customers(size: Size, regions: Size) -> Table {
+  rows: List<List<Value>> = List.filled_by(size, id => {
+    [int(id), int(id % regions), int(id), :text(if id >= size - 10 { "gold" } else { "basic" })]
   })
 
-  Map.of_pairs([("customers", Table.new(["id", "spend", "region", "plan"], customers))])
+  Table.new(["id", "region", "spend", "plan"], rows)
+}
+
+// Each customer has a quarter of the offers, so only a pipeline that filters first can join them.
+fn shop(size: Size) -> Tables {
+  offers: List<List<Value>> = List.filled_by(size, id => [int(id), int(id % 4), int(id % 3)])
+  accounts: List<List<Value>> = List.filled_by(size, id => [int(id), int(id % 5)])
+  Map.of_pairs([
+    ("customers", customers(size, 4)),
+    ("offers", Table.new(["offer", "region", "kind"], offers)),
+    ("accounts", Table.new(["id", "team"], accounts)),
+  ])
+}
+
+fn join(table: Str, column: Str, kind: JoinKind = :inner) -> Step {
+  :join(Join { table, on: [(column, column)], kind })
 }
 
 fn filter(column: Str, test: Test) -> Step { :filter(Condition { column, test }) }
@@ -44,8 +60,28 @@ fn is_within(what: Str, ms: Int, limit: Int) -> Bool {
   ms <= limit
 }
 
+// The yardstick is a run of the pipeline that's asked about.
+fn costs_a_few_runs(sources: Tables, steps: [Step], expected: Str) -> Bool {
+  pipeline = Pipeline { from: "customers", steps }
+  started = cpu_ms()
+  _ = whynot.run(sources, pipeline)
+  limit = 30 * (cpu_ms() - started) + 100
+  asked = ask(sources, steps, expected)
+  is_within("{expected} in {json.encode(pipeline)}", asked.ms, limit) and asked.answer is :lost(_)
+}
+
+// No change is suggested for this kind of filter, so all of the time goes on finding the losses.
+fn only_gold() -> Step {
+  :filter_any([Condition { column: "plan", test: :equals(:text("gold")) }])
+}
+
+fn filtered_rows_are_not_joined() -> Bool {
+  steps = [only_gold(), join("offers", "region"), join("accounts", "id")]
+  costs_a_few_runs(shop(24_000), steps, `{"plan": "basic", "kind": 1, "team": 0}`)
+}
+
 fn keeping_last_costs_what_keeping_first_does() -> Bool {
-  sources = shop(600_000)
+  sources: Tables = Map.of_pairs([("customers", customers(600_000, 2))])
   listed = filter("id", :one_of([int(599_999)]))
   first = ask(sources, [listed, deduplicate("region", :first)], `{"plan": "basic"}`)
   last = ask(sources, [listed, deduplicate("region", :last)], `{"plan": "basic"}`)
@@ -56,7 +92,7 @@ fn keeping_last_costs_what_keeping_first_does() -> Bool {
 }
 
 fn main() -> u8 {
-  results = [keeping_last_costs_what_keeping_first_does()]
-  if results.has(false) { Log.line("passed: {results}") }
+  results = [keeping_last_costs_what_keeping_first_does(), filtered_rows_are_not_joined()]
+  if results.has(false) { Console.print("passed: {results}") }
   if results.has(false) { 1 } else { 0 }
 }
