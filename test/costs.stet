@@ -20,7 +20,7 @@ fn customers(size: Size, regions: Size) -> Table {
 // Each customer has a quarter of the offers, so only a pipeline that filters first can join them.
 fn shop(size: Size) -> Tables {
   offers: List<List<Value>> = List.filled_by(size, id => [int(id), int(id % 4), int(id % 3)])
-  accounts: List<List<Value>> = List.filled_by(size, id => [int(id), int(id % 5)])
+  accounts: List<List<Value>> = List.filled_by(size, id => [int(id), int(id / 4 % 2)])
   Map.of_pairs([
     ("customers", customers(size, 4)),
     ("offers", Table.new(["offer", "region", "kind"], offers)),
@@ -54,7 +54,7 @@ fn ask(sources: Tables, steps: [Step], expected: Str) -> Timed {
 
 fn is_within(what: Str, ms: Int, limit: Int) -> Bool {
   if ms > limit {
-    Log.line("{what} took {ms} ms, and should take at most {limit}")
+    Console.print("{what} took {ms} ms, and should take at most {limit}")
   }
 
   ms <= limit
@@ -80,6 +80,24 @@ fn filtered_rows_are_not_joined() -> Bool {
   costs_a_few_runs(shop(24_000), steps, `{"plan": "basic", "kind": 1, "team": 0}`)
 }
 
+// Whichever tables the description draws on, and whether it picks out one record or many.
+fn any_losses_cost_a_few_runs() -> Bool {
+  sources = shop(24_000)
+  var passed = true
+  for kind in [JoinKind.inner, :left] {
+    steps = [only_gold(), join("offers", "region", kind), join("accounts", "id", kind)]
+    for of_offer in ["", `, "kind": 1`, `, "offer": 23999`, `, "offer": null`] {
+      if kind == :inner and of_offer.ends_with("null") { continue }
+      for of_account in ["", `, "team": 0`, `, "team": 0, "id": 11`] {
+        expected = `{"plan": "basic"` + of_offer + of_account + "}"
+        if not costs_a_few_runs(sources, steps, expected) { passed = false }
+      }
+    }
+  }
+
+  passed
+}
+
 fn keeping_last_costs_what_keeping_first_does() -> Bool {
   sources: Tables = Map.of_pairs([("customers", customers(600_000, 2))])
   listed = filter("id", :one_of([int(599_999)]))
@@ -92,7 +110,11 @@ fn keeping_last_costs_what_keeping_first_does() -> Bool {
 }
 
 fn main() -> u8 {
-  results = [keeping_last_costs_what_keeping_first_does(), filtered_rows_are_not_joined()]
+  results = [
+    keeping_last_costs_what_keeping_first_does(),
+    filtered_rows_are_not_joined(),
+    any_losses_cost_a_few_runs(),
+  ]
   if results.has(false) { Console.print("passed: {results}") }
   if results.has(false) { 1 } else { 0 }
 }
