@@ -17,6 +17,8 @@ pub type Finder {
   pub readonly trail: read Trail,
   columns_read: List<Set<Size>>,  // Those that matter in each step's input, and in the output.
   settled: Map<(Size, Guess), Bool> = Map(),
+  // For a join's step and key, the position of the outcome that last led to the described row.
+  hunches: Map<(Size, List<Value>), Size> = Map(),
 }
   claim @trail.is_valid(@plan)
   claim relevance.are_enough(@plan, @trail.goal(), @columns_read)
@@ -96,18 +98,44 @@ fn Finder.can_become(edit self, step: Size, take row: Guess) -> Bool {
   proof relevance.other_columns_are_ignored(@plan, @trail.goal(), @columns_read, step, old row, row)
   proof relevance.other_columns_are_ignored(@plan, @trail.goal(), @columns_read, step, row, old row)
   if @settled.get((step, row)) is some(answer) { return answer }
-  var answer = false
-  outcomes = @outcomes(step, row)
-  spec all = outcomes
-  for at, next in take outcomes {
-    invariant answer == any done in all[..at] { could_become(@plan, @trail.goal(), step + 1, done) }
 
-    // allow(may-not-terminate): Each call is for a later step, so the pipeline limits the depth.
-    answer = answer or @can_become(step + 1, next)
+  // allow(may-not-terminate): Each call is for a later step, so the pipeline limits the depth.
+  var answer = @hunch(step, row) is some(likely) and @can_become(step + 1, likely)
+  if not answer {
+    outcomes = @outcomes(step, row)
+    spec all = outcomes
+    for at, next in take outcomes {
+      invariant answer
+        == any done in all[..at] { could_become(@plan, @trail.goal(), step + 1, done) }
+
+      // allow(may-not-terminate): So is this one.
+      if not answer and @can_become(step + 1, next) {
+        answer = true
+        if at > 0 and @join_key(step, row) is some(key) { @hunches[(step, key)] = at }
+      }
+    }
   }
 
   @settled[(step, row)] = answer
   answer
+}
+
+// A row can have many partners, and the one that suited the last row with its key will usually suit
+// it too. Returns that outcome, so that the rest needn't be listed.
+fn Finder.hunch(self, step: Size, row: Guess) -> Guess? {
+  require row.size == @plan.stages[step].columns.size
+  claim if result is some(next) { prospects.may_give(@plan.stages[step], row, next) }
+
+  :join(lookup) = @plan.stages[step].action else return none
+  key = try @join_key(step, row)
+  records = try lookup.index.get(key)
+  record = records.get(@hunches.get((step, key)) else 0) else return with_no_partner(lookup, row)
+  with_record(lookup, row, record)
+}
+
+fn Finder.join_key(self, step: Size, row: Guess) -> List<Value>? {
+  :join(lookup) = @plan.stages[step].action else return none
+  patterns.pick_known(row, lookup.row_key)
 }
 
 fn Finder.outcomes(self, step: Size, row: Guess) -> List<Guess> {
@@ -143,11 +171,7 @@ fn Finder.outcomes(self, step: Size, row: Guess) -> List<Guess> {
       }
 
       partners = if is_needed { with_each_partner(lookup, row) } else { [] }
-
-      // A left join could have found nothing. An inner join could have found some other partner,
-      // but that one can't be counted on for a value.
-      filler: Value? = if lookup.kind == :left { some(Value.null) } else { none }
-      partners + [row + List.filled(lookup.added.size, filler)]
+      partners + [with_no_partner(lookup, row)]
     }
   }
 }
@@ -184,5 +208,16 @@ fn with_each_partner(lookup: Lookup, row: Guess) -> List<Guess> {
 
   key = patterns.pick_known(row, lookup.row_key) else return []
   records = lookup.index.get(key) else return []
-  records.map(record => row + lookup.added.map(at => some(lookup.table.rows[record][at])))
+  records.map(record => with_record(lookup, row, record))
+}
+
+fn with_record(lookup: Lookup, row: Guess, record: Size) -> Guess {
+  row + lookup.added.map(at => some(lookup.table.rows[record][at]))
+}
+
+// A left join could have found nothing. An inner join could have found some other partner, but that
+// one can't be counted on for a value.
+fn with_no_partner(lookup: Lookup, row: Guess) -> Guess {
+  filler: Value? = if lookup.kind == :left { some(Value.null) } else { none }
+  row + List.filled(lookup.added.size, filler)
 }
