@@ -98,6 +98,12 @@ fn any_losses_cost_a_few_runs() -> Bool {
   passed
 }
 
+fn top_ten(size: Size) -> Step { filter("spend", :at_least(int(size - 10))) }
+
+fn a_small_change_is_cheap_to_find() -> Bool {
+  costs_a_few_runs(shop(4000), [top_ten(4000), join("offers", "region")], `{"plan": "basic"}`)
+}
+
 fn keeping_last_costs_what_keeping_first_does() -> Bool {
   sources: Tables = Map.of_pairs([("customers", customers(600_000, 2))])
   listed = filter("id", :one_of([int(599_999)]))
@@ -114,6 +120,7 @@ fn main() -> u8 {
     keeping_last_costs_what_keeping_first_does(),
     filtered_rows_are_not_joined(),
     any_losses_cost_a_few_runs(),
+    a_small_change_is_cheap_to_find(),
   ]
   if results.has(false) { Console.print("passed: {results}") }
   if results.has(false) { 1 } else { 0 }
