@@ -104,6 +104,49 @@ fn a_small_change_is_cheap_to_find() -> Bool {
   costs_a_few_runs(shop(4000), [top_ten(4000), join("offers", "region")], `{"plan": "basic"}`)
 }
 
+// With each kind of change, whether the smallest one works or a later step stops them all.
+fn any_suggestion_costs_a_few_runs() -> Bool {
+  sources = shop(3000)
+  listed = filter("id", :one_of(List.filled_by(10, at => int(2990 + at))))
+  gold = filter("plan", :equals(:text("gold")))
+  endings: List<List<Step>> = [
+    [],
+    [gold],
+    [filter("offer", :below(int(9)))],
+    [filter("kind", :equals(int(0)))],
+    [join("accounts", "id")],
+    [deduplicate("id", :last)],
+    [deduplicate("offer", :first)],
+    [deduplicate("id", :first), gold],
+  ]
+
+  var passed = true
+  for first in [top_ten(3000), listed] {
+    for ending in endings {
+      for expected in [`{"plan": "basic"}`, `{"plan": "basic", "kind": 2}`] {
+        steps = [first, join("offers", "region")] + copy ending
+        if not costs_a_few_runs(sources, steps, expected) { passed = false }
+      }
+    }
+  }
+
+  passed
+}
+
+fn peak_mb() -> Int {
+  :ok(_, _, bytes) = Process.resource_usage() else panic("a process can measure itself")
+  bytes / 1_000_000
+}
+
+// The gold customers come last and so win every offer, which only trying each change can show. The
+// two million pairs mustn't be held at once. This has to run first, as it reads the process's peak.
+fn changes_that_all_fail_need_little_memory() -> Bool {
+  steps = [top_ten(3000), join("offers", "region"), deduplicate("offer", :last)]
+  answer = ask(shop(3000), steps, `{"plan": "basic"}`).answer
+  if peak_mb() > 200 { Console.print("trying every change took {peak_mb()} MB") }
+  peak_mb() <= 200 and answer is :lost(report) and report.suggestions.is_empty()
+}
+
 fn keeping_last_costs_what_keeping_first_does() -> Bool {
   sources: Tables = Map.of_pairs([("customers", customers(600_000, 2))])
   listed = filter("id", :one_of([int(599_999)]))
@@ -117,10 +160,12 @@ fn keeping_last_costs_what_keeping_first_does() -> Bool {
 
 fn main() -> u8 {
   results = [
+    changes_that_all_fail_need_little_memory(),
     keeping_last_costs_what_keeping_first_does(),
     filtered_rows_are_not_joined(),
     any_losses_cost_a_few_runs(),
     a_small_change_is_cheap_to_find(),
+    any_suggestion_costs_a_few_runs(),
   ]
   if results.has(false) { Console.print("passed: {results}") }
   if results.has(false) { 1 } else { 0 }
