@@ -123,7 +123,8 @@ pub fn explain(sources: Tables, pipeline: Pipeline, expected: Record) -> Answer 
   found = output.matching(expected)
   if not found.is_empty() { return :present(found) }
 
-  losses = blame.follow(plan, backward.whole_trail(plan, goal))
+  whole = backward.whole_trail(plan, goal)
+  losses = blame.follow(plan, whole)
   prove every row in engine.received(plan, plan.stages.size) {
     not goal.admits(patterns.known(row.cells))
   }
@@ -131,7 +132,7 @@ pub fn explain(sources: Tables, pipeline: Pipeline, expected: Record) -> Answer 
   proof blame.none_is_unexplained(losses, plan, goal, 0)
   if not losses.is_empty() {
     question = suggestions.Question { sources, pipeline, expected, output }
-    return :lost(Report { losses, suggestions: suggestions.suggest(question, plan, goal, losses) })
+    return :lost(Report { losses, suggestions: suggestions.suggest(question, plan, whole, losses) })
   }
 
   partial = backward.partial_trail(plan, goal)

@@ -134,7 +134,7 @@ pub fn winners_of(action: Action, rows: [Row]) -> List<Size> {
 }
 
 // Groups the positions of the rows that share a key, with the preferred row first in each group.
-pub fn rivals(rows: [Row], key: [Size], keep: Keep) -> List<List<Size>> {
+fn rivals(rows: [Row], key: [Size], keep: Keep) -> List<List<Size>> {
   var groups = Map<List<Value>, List<Size>>()
   for at, row in rows { groups.get_or_insert(pick(row.cells, key), []).push(at) }
   groups.map((_, group) => if keep == :last { group.reversed() } else { group })

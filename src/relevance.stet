@@ -37,6 +37,27 @@ fn read_before(stage: Stage, after: Set<Size>) -> Set<Size> {
   columns
 }
 
+// The same for what really becomes of a row, where each step's conditions do count. Duplicates are
+// left out of it, since whether a row is one depends on the other rows.
+pub fn columns_used(plan: Plan, goal: Pattern) -> List<List<Size>> {
+  var columns = goal.columns_read()
+  var found: List<List<Size>> = [columns.keys()]
+  for stage in reverse plan.stages {
+    columns = read_before(stage, columns)
+    match stage.action {
+      :filter(checks) => columns.extend(checks.map(check => check.column))
+      :overwrite(write) => if write.when is some(check) { columns.add(check.column) }
+      :join(lookup) => columns.extend(lookup.row_key)
+      :rename | :select(_) | :deduplicate(_, _) => {}
+    }
+
+    found.push(columns.keys())
+  }
+
+  found.reverse()
+  found
+}
+
 pub spec fn are_enough(plan: Plan, goal: Pattern, read: [Set<Size>]) -> Bool {
   read.size == plan.stages.size + 1
     and (every step, stage in plan.stages { has_inputs(read[step], stage, read[step + 1]) })

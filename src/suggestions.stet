@@ -1,12 +1,12 @@
 // Finds the smallest change to a filter that produces the expected row, and tries it.
 
+import ./backward { Trail }
 import ./blame { Loss }
-import ./engine { Row }
+import ./engine
 import ./loosening { Changes }
-import ./patterns { Pattern }
-import ./plans { Action, Plan, Tables }
-import ./spans { Covered, Span }
+import ./plans { Plan, Tables }
 import ./steps { Pipeline, Step }
+import ./sweep
 import ./tables { Table }
 import ./values { Record, Value }
 
@@ -28,7 +28,7 @@ pub data Question {
 }
 
 // Returns at most one suggestion for each blamed filter, with the fewest other rows first.
-pub fn suggest(question: Question, plan: Plan, goal: Pattern, losses: [Loss]) -> List<Suggestion> {
+pub fn suggest(question: Question, plan: Plan, trail: Trail, losses: [Loss]) -> List<Suggestion> {
   claim every suggestion in result { is_confirmed(question, suggestion) }
   claim every suggestion in result { loosens_blamed_filter(question.pipeline, losses, suggestion) }
   claim are_ranked(result)
@@ -53,7 +53,7 @@ pub fn suggest(question: Question, plan: Plan, goal: Pattern, losses: [Loss]) ->
 
     if rejected.is_empty() { continue }
     changes = Changes.new(condition, rejected)
-    best = smallest_change(plan, at, changes, goal) else continue
+    best = sweep.smallest_change(plan, trail, at, changes) else continue
     found.push(
       rerun(question, at, changes.replacement(best))
         else panic("a change that works in the sweep works in a rerun")
@@ -164,58 +164,4 @@ spec fn is_counted(suggestion: Suggestion, expected: Record, before: Table, afte
   suggestion.expected_rows == after.count_described(expected) > 0
     and suggestion.other_rows == extra(after.rows, before.rows) - suggestion.expected_rows
     and suggestion.displaced_rows == extra(before.rows, after.rows)
-}
-
-// Of the changes that produce the row, returns the one that lets the fewest rows past the filter.
-//
-// A looser filter can lose the row again, by letting in a duplicate that replaces it, so each
-// change has to be tried. To avoid a run for each, one sweep tries them all: every row carries the
-// changes under which it would get that far.
-fn smallest_change(plan: Plan, step: Size, changes: Changes, goal: Pattern) -> Size? {
-  :filter([check]) = plan.stages[step].action else panic("the step is a simple filter")
-  var sweep = Sweep { rows: [], alive: [] }
-  for row in engine.rows_before(plan, step) {
-    span = changes.passing(row.cells[check.column]) else continue
-    sweep.rows.push(row)
-    sweep.alive.push([span])
-  }
-
-  let_past = sweep.count_by_change(changes, _ => true)
-  for stage in plan.stages[step + 1..] { sweep.advance(stage.action) }
-  produced = sweep.count_by_change(changes, row => goal.fits(row.cells))
-  working = List.filled_by(changes.count(), at => Size(at)).filter(at => produced[at] > 0)
-  working.min_by(at => let_past[at])
-}
-
-type Sweep { rows: List<Row>, alive: List<List<Span>> }
-
-fn Sweep.advance(edit self, action: Action) {
-  :deduplicate(key, keep) = action else {
-    @rows = engine.apply(action, @rows)
-    @alive = @rows.map(row => @alive[row.parent])
-    return
-  }
-
-  // A row wins its key under the changes that keep it alive, and none of the rows preferred to it.
-  for group in engine.rivals(@rows, key, keep) {
-    var taken = Covered.new()
-    for at in group { @alive[at] = @alive[at].flat_map(span => taken.cover(span)) }
-  }
-
-  var rows = List<Row>()
-  for at, row in @rows {
-    if not @alive[at].is_empty() { rows.push(row) }
-  }
-
-  @rows = rows
-  @alive.retain(spans => not spans.is_empty())
-}
-
-fn Sweep.count_by_change(self, changes: Changes, is_counted: fn(Row) -> Bool) -> List<Int> {
-  var counted = List<Span>()
-  for at, row in @rows {
-    if is_counted(row) { counted.extend(@alive[at]) }
-  }
-
-  spans.depths(counted, changes.count())
 }
