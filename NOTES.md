@@ -4,6 +4,9 @@ SPEC.md is a short brief. These are the readings that were chosen.
 - **What is the "smallest" change?** Each change just lets one lost candidate past one filter. Of those that produce the row, the smallest lets the fewest extra rows past that filter.
 - **What if two filters stop the same row?** The first is blamed. No change is offered, since no change to one filter produces the row.
 - **Is a row that's removed as a duplicate "overwritten"?** Yes, so that step is supported and can be blamed, as well as one that overwrites a column.
+- **Should a change that only helps indirectly be offered?** It isn't. With two deduplications, admitting an unrelated row can push out the row that replaced the candidate. Offering that would mean trying every rejected value of every filter.
+- **Should a value that an overwrite gives every row count as a partial match?** It does. So if `country` is set to "UK", asking for that and a region that no table has lists every row as lost at the join. The alternative is `:no_source`, which would show that the region is the trouble.
+- **Should a costly question be cut short?** None is, and README.md lists the kinds that can take minutes or exhaust memory. A limit would need a new answer, such as "gave up".
 
 # Rules that always hold
 1. A row that's in the output is reported as present, and a row that isn't never is.
@@ -11,7 +14,7 @@ SPEC.md is a short brief. These are the readings that were chosen.
 3. No possible source goes unexplained: every record that could have produced the row is followed to where it was lost.
 4. A change is suggested only if the pipeline, rerun with that change, produces the described row.
 5. A suggestion's counts are the real difference between the two outputs.
-6. A suggestion is the smallest change to its filter that works, and the filter still passes all that it passed before.
+6. Of the changes that let one of a filter's lost candidates past, a suggestion is the smallest that works, and the filter still passes all that it passed before.
 7. A misspelled table or column is refused, and is never explained as a missing record.
 
 # Other rules
@@ -21,14 +24,17 @@ SPEC.md is a short brief. These are the readings that were chosen.
 - A join or a rename that would give two columns one name is refused, and never overwrites silently.
 - An empty CSV cell is null. So is a field that a JSON record lacks, and a new column where its overwrite doesn't apply.
 - A blank line after a CSV's header is a record with a null if there's one column, even at the end. Otherwise it's skipped.
+- In JSON records, half a surrogate pair is read as U+FFFD. A number's exponent stops at 2^56.
 - An empty description is met by any row.
 - A row is a candidate if it would become the described one had each filter, anti join, duplicate and overwrite gone its way, or had a left join found nothing. So an overwrite can be blamed for not happening.
 - A joined table's record is a candidate of its own if it can supply the whole description, and gives more than the key.
 - A row that's given a described value by an overwrite, or by a left join's nulls, holds that part of the description from then on, so it can be a partial match.
+- If a join's key pairs one of the row's columns with several of the table's, a described value is only looked for in the last of them.
 - An anti join's table is never searched, and its records are never candidates.
 - A table that's joined with itself can have one record reported twice at that step: as a row, and as a joined record.
 - A record that a join makes into several rows has a loss for each of them that's a candidate.
 - Losses are listed by step, and then in row order, with a joined table's records last.
 - Each blamed simple filter gets at most one suggestion, and those with the fewest other rows come first, and then by step. `filter_any` gets none.
+- A suggestion's counts compare rows by their values, so a new row that displaces an identical one isn't counted.
 - A bound moves to the candidate's own value. A value that no bound or list can admit, such as a null age, turns the filter into a `filter_any` with that exception.
 - Between changes that let equally many rows past, a bound comes before an exception, and an earlier candidate's exception before a later one's.

@@ -60,7 +60,10 @@ A `Table` comes from `Table.from_csv`, `from_json`, `of_records` or `new`. A val
 
 The tests are `equals`, `not_equals`, `one_of`, `none_of`, `at_least`, `above`, `at_most`, `below`, `contains` and `starts_with`. There are no steps for totals, unions or computed values.
 
-Everything is held in memory. With a million records and six steps, a question takes 1 to 10 seconds, depending on the question and the machine, and the process needs about 2.5 GB.
+Everything is held in memory. With a million records and six steps, a question takes 1 to 10 seconds, depending on the question and the machine, and the process needs about 2 GB. Three things can cost much more:
+- A suggestion is rerun in full, so a change that admits many rows costs as much as that larger pipeline does.
+- Ruling out the changes that don't work can take as long as a run without the filter. That matters if the filter guards a many-to-many join.
+- A description that contradicts itself can double the time and memory for each described column that's overwritten twice. Twenty such columns took 13 seconds and 4 GB for one record, so describe only the columns that identify the row.
 
 ## What's proved
 These hold for every call that returns, and are about the rows that this package's own steps produce. A *candidate* is a row that would become the expected one if each later step went its way, as src/prospects.stet defines.
@@ -86,10 +89,10 @@ Indexes are also checked as the code runs, so a bug there would panic. It isn't 
 
 ## What's only tested
 Random questions are compared with a slow, plain model in tests/, which calls none of the package's functions. They include self-joins, empty keys and every kind of value. That covers:
-- What each step and each test does, and that a step's names lead to the right columns. The proofs take these as given.
+- What each step and each test does, that a step's names lead to the right columns, and that a joined row names the right record. The proofs take these as given.
 - A loss's reason, the order of the losses, and that none is listed twice.
 - Which joined records are reported. The model says which have to be and which mustn't be, and leaves open a record whose key alone could also supply the description.
 - Just which rows and records are in `:partial_matches`, and each search and count in `:no_source`.
-- That a suggestion is offered whenever one works, that it's the smallest, and how ties are settled.
+- That a filter gets a suggestion whenever letting one of its lost candidates past would work, that it's the smallest such change, and how ties are settled. No other changes are tried.
 
-Reading tables, the `Problem` for each bad name, and the wording are tested by examples. test/large.stet asks about 200,000 records.
+Reading tables, the `Problem` for each bad name, and the wording are tested by examples. test/large.stet asks about 200,000 records, and test/costs.stet limits the time and memory of questions about many-to-many joins and large groups of duplicates.
