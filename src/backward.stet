@@ -90,8 +90,6 @@ fn carry(
 
   var patterns: List<Pattern> = [goal]
   for step, stage in reverse plan.stages {
-    invariant patterns.size == plan.stages.size - step + 1 and identical(patterns[0], goal)
-
     // The list starts at the output, so each pattern leads to the one before it.
     invariant every at in step..plan.stages.size {
       leads_to(

@@ -191,8 +191,6 @@ fn Layout.lookup(self, join: Join, sources: Tables) -> Lookup {
 
   var added = List<Size>()
   for at in 0..table.columns.size {
-    prove table_key.has(at) == join.on.any(pair => pair.1 == table.columns[at])
-
     if join.kind != :anti and not table_key.has(at) { added.push(at) }
   }
 

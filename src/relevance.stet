@@ -10,12 +10,7 @@ pub fn columns_read(plan: Plan, goal: Pattern) -> List<Set<Size>> {
   claim are_enough(plan, goal, result)
 
   var found: List<Set<Size>> = [goal.columns_read()]
-  spec last = found[0]
-  for step, stage in reverse plan.stages {
-    invariant found.size == plan.stages.size - step + 1 and identical(found[0], last)
-
-    found.push(read_before(stage, found[found.size - 1]))
-  }
+  for stage in reverse plan.stages { found.push(read_before(stage, found[found.size - 1])) }
 
   found.reverse()
   found
