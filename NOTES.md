@@ -1,12 +1,5 @@
 # Open questions
-SPEC.md is a short brief. These are the readings that were chosen.
-- **Which records "could have produced" the row?** Those of the first table that fit the description once it's carried back through the steps, join keys included. If there are none, it's the records of any table that hold their own table's part of it, since a broken link between them is then the likely cause.
-- **What is the "smallest" change?** Each change just lets one lost candidate past one filter. Of those that produce the row, the smallest lets the fewest extra rows past that filter.
-- **What if two filters stop the same row?** The first is blamed. No change is offered, since no change to one filter produces the row.
-- **Is a row that's removed as a duplicate "overwritten"?** Yes, so that step is supported and can be blamed, as well as one that overwrites a column.
-- **Should a change that only helps indirectly be offered?** It isn't. With two deduplications, admitting an unrelated row can push out the row that replaced the candidate. Offering that would mean trying every rejected value of every filter.
-- **Should a value that an overwrite gives every row count as a partial match?** It does. So if `country` is set to "UK", asking for that and a region that no table has lists every row as lost at the join. The alternative is `:no_source`, which would show that the region is the trouble.
-- **Should a costly question be cut short?** None is, and README.md lists the kinds that can take minutes or exhaust memory. A limit would need a new answer, such as "gave up".
+None.
 
 # Rules that always hold
 1. A row that's in the output is reported as present, and a row that isn't never is.
@@ -18,6 +11,12 @@ SPEC.md is a short brief. These are the readings that were chosen.
 7. A misspelled table or column is refused, and is never explained as a missing record.
 
 # Other rules
+- The records that "could have produced" the row are those of the first table that fit the description once it's carried back through the steps, join keys included. If there are none, it's the records of any table that hold their own table's part of it, since a broken link between them is then the likely cause.
+- Each change just lets one lost candidate past one filter. Of those that produce the row, the "smallest" lets the fewest extra rows past that filter.
+- If two filters stop the same row, the first is blamed. No change is offered, since no change to one filter produces the row.
+- A row that's removed as a duplicate counts as overwritten, so that step can be blamed, as well as one that overwrites a column.
+- A change that only helps indirectly isn't offered, as when admitting an unrelated row would push out the duplicate that replaced the candidate.
+- No question is cut short, however costly, and there's no "gave up" answer.
 - Values of different kinds are never equal and have no order, so 7 doesn't match or join with "7". Text is compared byte by byte, with its case and spaces. False comes before true.
 - A filter treats null as an ordinary value, unlike SQL: `not_equals(1)` passes it. No bound on a number or a text does.
 - A join key with a null matches nothing, but nulls are the same key when duplicates are removed.
