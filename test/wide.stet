@@ -2,10 +2,11 @@
 // multiply it. This measures the process's peak memory, so it's a script of its own.
 
 import json
+import random { Rng }
 import unix
 import whynot {
-  Answer, Condition, Loss, Operand, Overwrite, Pipeline, Record, Source, Step, Table, Tables, Test,
-  Value, int,
+  Answer, Condition, Join, Loss, Operand, Overwrite, Pipeline, Record, Source, Step, Table, Tables,
+  Test, Value, int,
 }
 
 data Question { sources: Tables, pipeline: Pipeline, expected: Record }
@@ -84,7 +85,139 @@ fn a_cleaned_record_is_cheap(columns: Size) -> Bool {
     and report.suggestions.is_empty()
 }
 
+const palette: List<Value> = [:text("N/A"), :null, :text("none")]
+
+fn one<T: Copy + Owned>(edit rng: Rng, choices: [T]) -> T { choices[rng.below(choices.size)] }
+
+// Some columns that may depend on one another. Each group of them has its own number in its names.
+fn group_columns(group: Size) -> List<Text> { ["a{group}", "b{group}", "c{group}"] }
+
+// Draws what an export does to one group. All groups may read the customer's spend and default.
+fn group_steps(seed: u64, group: Size) -> List<Step> {
+  var rng = random.new(seed), columns = group_columns(group), steps = List<Step>()
+  for at in 0..5 {
+    column = one(edit rng, columns)
+    fresh = "new{at}_{group}"
+    when = Test.below(int(one(edit rng, [50, 100, 200])))
+    match rng.below(8) {
+      0..=3 => steps.push(overwrite(column, :value(one(edit rng, palette)), "spend", when))
+      4 => steps.push(
+        overwrite(column, :column(one(edit rng, copy columns + ["default"])), "spend", when)
+      )
+      5..=6 => {
+        steps.push(overwrite(fresh, :column(column), "spend", when))
+        columns.push(fresh)
+      }
+      else => {
+        steps.push(:join(Join {
+          table: "labels",
+          on: [(column, "code")],
+          kind: :left,
+          prefix: fresh,
+        }))
+
+        columns.push(fresh + "label")
+      }
+    }
+  }
+
+  steps
+}
+
+// Treats many groups alike, a step at a time. Their values are the customer's, or else an
+// account's.
+fn drawn_groups(seed: u64, groups: Size) -> Question {
+  var rng = random.new(seed), account = json.decode<Record>(`{"id": 1}`)
+  held = List.filled_by(3, _ => one(edit rng, palette))
+  for group in 0..groups {
+    for at, name in group_columns(group) { account[name] = held[at] }
+  }
+
+  each_group = List.filled_by(groups, group => group_steps(seed, group))
+  var steps = List<Step>()
+  for at in 0..each_group[0].size { steps.append(each_group.map(own => own[at])) }
+
+  if rng.below(2) == 0 { return with_trouble(account, Record(), steps) }
+  with_trouble(json.decode<Record>(`{"id": 1}`), account, [join_accounts()] + steps)
+}
+
+// Cleans each column, and only then fills it from a value or a record that they all draw on.
+fn filled_late(seed: u64, columns: Size) -> Question {
+  var rng = random.new(seed), steps = List<Step>()
+  var customer = json.decode<Record>(`{"id": 1}`), account = json.decode<Record>(`{"id": 1}`)
+  names = List.filled_by(columns, at => "c{at}")
+  for name in names {
+    customer[name] = :text("N/A")
+    account["other_{name}"] = :text("none")
+  }
+
+  for _ in 0..2 {
+    value = one(edit rng, palette)
+    steps.append(names.map(name => overwrite(name, :value(value), name, :not_equals(value))))
+  }
+
+  steps.push(join_accounts())
+  steps.push(overwrite("default", :value(:text("none")), "default", :equals(:text("?"))))
+  is_from_account = rng.below(2) == 0
+  for name in names {
+    from: Text = if is_from_account { "other_{name}" } else { "default" }
+    steps.push(overwrite(name, :column(from), name, :not_equals(:text("none"))))
+  }
+
+  with_trouble(customer, account, steps)
+}
+
+fn join_accounts() -> Step { :join(Join { table: "accounts", on: [("id", "id")] }) }
+
+// Describes the whole row that these steps would make if the customer spent more. It adds the email
+// and contact that can't be had, so that every way through the steps has to be ruled out.
+fn with_trouble(take customer: Record, account: Record, steps: [Step]) -> Question {
+  var question = cleaned_twice(0)
+  customer["default"] = :text("?")
+  customer["email"] = :text("bo@x")
+  customer["spend"] = int(150)
+  question.sources["customers"] = Table.of_records([customer])
+  question.sources["accounts"] = Table.of_records([account])
+  question.sources["labels"] = Table.from_csv("code,label\nN/A,none\nnone,none\n")
+  wished = whynot.run(question.sources, Pipeline { from: "customers", steps }).records()[0]
+  for name, value in wished {
+    if name != "email" and name != "spend" { question.expected[name] = value }
+  }
+
+  customer["spend"] = int(80)
+  question.sources["customers"] = Table.of_records([customer])
+  question.pipeline.steps = copy steps + question.pipeline.steps
+  question
+}
+
+fn stays_cheap<E>(what: Str, question_of: fn(Size) -> Question fails E) -> Bool {
+  for size in [2, 4, 6, 8, 10, 12, 14, 16, 18, 20, 50] {
+    if not is_cheap("{what} at {size}", ask(question_of(size))) { return false }
+  }
+
+  true
+}
+
+fn any_unrelated_columns_are_cheap() -> Bool {
+  for seed in 0..30 {
+    if not stays_cheap("drawn_groups({seed})", groups => drawn_groups(u64(seed), groups)) {
+      return false
+    }
+  }
+
+  for seed in 0..10 {
+    if not stays_cheap("filled_late({seed})", columns => filled_late(u64(seed), columns)) {
+      return false
+    }
+  }
+
+  true
+}
+
 // The narrow questions come first, so that a cost which doubles fails before it fills the memory.
 fn main() -> u8 {
-  if a_cleaned_record_is_cheap(18) and a_cleaned_record_is_cheap(200) { 0 } else { 1 }
+  passed = any_unrelated_columns_are_cheap()
+    and a_cleaned_record_is_cheap(18)
+    and a_cleaned_record_is_cheap(200)
+  if passed { 0 } else { 1 }
 }
