@@ -9,6 +9,7 @@ None.
 5. A suggestion's counts are the real difference between the two outputs.
 6. Of the changes that let one of a filter's lost candidates past, a suggestion is the smallest that works, and the filter still passes all that it passed before.
 7. A misspelled table or column is refused, and is never explained as a missing record.
+8. Columns that have no bearing on one another add to a question's cost, and never multiply it.
 
 # Other rules
 - The records that "could have produced" the row are those of the first table that fit the description once it's carried back through the steps, join keys included. If there are none, it's the records of any table that hold their own table's part of it, since a broken link between them is then the likely cause.

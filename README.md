@@ -63,7 +63,7 @@ The tests are `equals`, `not_equals`, `one_of`, `none_of`, `at_least`, `above`, 
 Everything is held in memory. With a million records and six steps, a question takes 1 to 10 seconds, depending on the question and the machine, and the process needs about 2 GB. Three things can cost much more:
 - A suggestion is rerun in full, so a change that admits many rows costs as much as that larger pipeline does.
 - Ruling out the changes that don't work can take as long as a run without the filter. That matters if the filter guards a many-to-many join.
-- A description that contradicts itself can double the time and memory for each described column that's overwritten twice. Twenty such columns took 13 seconds and 4 GB for one record, so describe only the columns that identify the row.
+- Overwritten columns that really depend on one another can each double the cost, or more. That takes columns that could help with more than one value, as a join's key or a column that's copied to a differently described one can, and that all meet in one later join or overwrite. With 16 cleaned columns in one join's key, one record took 2 seconds and 1 GB. Other columns only add to the cost: cleaning and describing 200 takes 0.2 seconds and 100 MB.
 
 ## What's proved
 These hold for every call that returns, and are about the rows that this package's own steps produce. A *candidate* is a row that would become the expected one if each later step went its way, as src/prospects.stet defines.
@@ -95,4 +95,4 @@ Random questions are compared with a slow, plain model in tests/, which calls no
 - Just which rows and records are in `:partial_matches`, and each search and count in `:no_source`.
 - That a filter gets a suggestion whenever letting one of its lost candidates past would work, that it's the smallest such change, and how ties are settled. No other changes are tried.
 
-Reading tables, the `Problem` for each bad name, and the wording are tested by examples. test/large.stet asks about 200,000 records, and test/costs.stet limits the time and memory of questions about many-to-many joins and large groups of duplicates.
+Reading tables, the `Problem` for each bad name, and the wording are tested by examples. test/large.stet asks about 200,000 records, test/costs.stet limits the time and memory of questions about many-to-many joins and large groups of duplicates, and test/wide.stet does that for many overwritten columns.

@@ -2,34 +2,39 @@
 //
 // A trail's patterns rule out nearly every other row. But they test each need by itself, so a row
 // can fit by counting on one overwrite both to happen and not to, or on two different partners in
-// one join. A search through the remaining steps settles those rows.
+// one join. A search through the remaining steps settles those rows, a strand at a time.
 
 import ./backward { Trail, table_origins }
 import ./engine { Row }
 import ./patterns { Guess, Pattern, known }
-import ./plans { Lookup, Plan, Write }
+import ./plans { Lookup, Plan, Stage, Write }
 import ./prospects { could_become }
-import ./relevance
+import ./strands { Strands }
 import ./values { Value }
 
 pub type Finder {
   pub readonly plan: read Plan,
   pub readonly trail: read Trail,
-  columns_read: List<Set<Size>>,  // Those that matter in each step's input, and in the output.
-  settled: Map<(Size, Guess), Bool> = Map(),
+  strands: Strands,
+  // For a strand, and the values that a row holds of those that it wants.
+  settled: Map<(Size, List<Value?>), Bool> = Map(),
   // For a join's step and key, the position of the outcome that last led to the described row.
   hunches: Map<(Size, List<Value>), Size> = Map(),
 }
   claim @trail.is_valid(@plan)
-  claim relevance.are_enough(@plan, @trail.goal(), @columns_read)
+  claim identical(@strands.plan, @plan) and identical(@strands.patterns, @trail.rows[..])
   // A saved answer is the one that a new search would give.
-  claim every key, answer in @settled { answer == could_become(@plan, @trail.goal(), key.0, key.1) }
+  claim every key, answer in @settled {
+    every row: Guess {
+      if @strands.holds(key.0, row, key.1) { answer == @strands.is_met(key.0, row) }
+    }
+  }
 
 pub fn Finder.new(plan: Plan, trail: Trail) -> Finder {
   proved require trail.is_valid(plan)
   claim identical(result.plan, plan) and identical(result.trail, trail)
 
-  Finder { plan, trail, columns_read: relevance.columns_read(plan, trail.rows[plan.stages.size]) }
+  Finder { plan, trail, strands: Strands.new(plan, trail.rows) }
 }
 
 // Says which of the rows that a step receives are candidates.
@@ -72,52 +77,63 @@ pub fn Finder.mark_records(edit self, step: Size, lookup: Lookup) -> List<Bool> 
   })
 }
 
-fn Finder.confirms(edit self, step: Size, take row: Guess) -> Bool {
-  claim result == (not @trail.is_whole or could_become(@plan, @trail.goal(), step, old row))
+// Whether the row would end up as described, if every step from this one on went its way.
+fn Finder.confirms(edit self, step: Size, row: Guess) -> Bool {
+  require step <= @plan.stages.size and row.size == @plan.width(step)
+  claim result == (not @trail.is_whole or could_become(@plan, @trail.goal(), step, row))
 
-  not @trail.is_whole or @can_become(step, row)
+  proof if @trail.is_whole { @strands.are_independent(step, row) }
+  not @trail.is_whole or @can_meet_all(copy @strands.open[step], row)
 }
 
-// Whether the row would end up as described, if every step from this one on went its way.
-fn Finder.can_become(edit self, step: Size, take row: Guess) -> Bool {
-  proved require @trail.is_whole
-  claim result == could_become(@plan, @trail.goal(), step, old row)
-
-  fits = @trail.rows[step].fits_guess(row)
-  proof backward.rules_out_no_candidate(@plan, @trail.rows, step, row)
-  if not fits { return false }
-  if step == @plan.stages.size { return true }
-
-  // Rows that differ only in columns that don't matter share one search.
-  for at in 0..row.size {
-    invariant relevance.agree(old row, row, @columns_read[step])
-
-    if not @columns_read[step].has(at) { row[at] = none }
-  }
-
-  proof relevance.other_columns_are_ignored(@plan, @trail.goal(), @columns_read, step, old row, row)
-  proof relevance.other_columns_are_ignored(@plan, @trail.goal(), @columns_read, step, row, old row)
-  if @settled.get((step, row)) is some(answer) { return answer }
+fn Finder.can_meet_all(edit self, ids: [Size], row: Guess) -> Bool {
+  claim result == every id in ids { @strands.is_met(id, row) }
 
   // allow(may-not-terminate): Each call is for a later step, so the pipeline limits the depth.
-  var answer = @hunch(step, row) is some(likely) and @can_become(step + 1, likely)
-  if not answer {
-    outcomes = @outcomes(step, row)
-    spec all = outcomes
-    for at, next in take outcomes {
-      invariant answer
-        == any done in all[..at] { could_become(@plan, @trail.goal(), step + 1, done) }
+  ids.all(id => @strands.fits(id, row)) and ids.all(id => @can_meet(id, row))
+}
 
-      // allow(may-not-terminate): So is this one.
-      if not answer and @can_become(step + 1, next) {
-        answer = true
-        if at > 0 and @join_key(step, row) is some(key) { @hunches[(step, key)] = at }
-      }
-    }
+fn Finder.can_meet(edit self, id: Size, row: Guess) -> Bool {
+  proved require @strands.admits(id, row)
+  claim result == @strands.is_met(id, row)
+
+  step = @strands.all[id].step
+  if step == @plan.stages.size { return true }
+
+  // Rows that differ only in values that don't matter share one search.
+  held = @strands.held_by(id, row)
+  if @settled.get((id, held)) is some(answer) { return answer }
+
+  received = skipped_to(@plan.stages[step], row)
+  later = copy @strands.all[id].next
+  var answer = @hunch(step, received) is some(likely) and @can_meet_all(later, likely)
+  if not answer {
+    outcomes = outcomes_of(@plan.stages[step], received)
+    tried = @strands.worth_trying(id, received, outcomes)
+    found = tried.find_where(at => @can_meet_all(later, outcomes[at]))
+    answer = found is not none
+    prove if found is some(place) { @strands.goes_on(id, outcomes[tried[place]]) }
+    prove answer == any at in tried { @strands.goes_on(id, outcomes[at]) }
+    if found is some(place) { @note_hunch(step, received, tried[place]) }
   }
 
-  @settled[(step, row)] = answer
+  prove answer == @strands.is_met(id, row)
+  @settled[(id, held)] = answer
   answer
+}
+
+// Gives the row this step's width. The steps that it skips on the way there don't matter, since its
+// strand wants nothing that they'd change or add.
+fn skipped_to(stage: Stage, row: Guess) -> Guess {
+  claim result == strands.resized(row, stage.columns.size)
+
+  List.filled_by(stage.columns.size, at => row.get(at) else none)
+}
+
+fn Finder.note_hunch(edit self, step: Size, row: Guess, at: Size) {
+  claim identical(self, Finder { ..old self, hunches: @hunches })
+
+  if at > 0 and @join_key(step, row) is some(key) { @hunches[(step, key)] = at }
 }
 
 // A row can have many partners, and the one that suited the last row with its key will usually suit
@@ -138,41 +154,15 @@ fn Finder.join_key(self, step: Size, row: Guess) -> List<Value>? {
   patterns.pick_known(row, lookup.row_key)
 }
 
-fn Finder.outcomes(self, step: Size, row: Guess) -> List<Guess> {
-  require row.size == @plan.stages[step].columns.size
-  claim could_become(@plan, @trail.goal(), step, row)
-    == any next in result { could_become(@plan, @trail.goal(), step + 1, next) }
+fn outcomes_of(stage: Stage, row: Guess) -> List<Guess> {
+  require row.size == stage.columns.size
+  claim every next: Guess { result.has(next) == prospects.may_give(stage, row, next) }
 
-  match @plan.stages[step].action {
+  match stage.action {
     :filter(_) | :rename | :deduplicate(_, _) => [row]
     :select(kept) => [kept.map(at => row[at])]
     :overwrite(write) => with_and_without(write, row)
-    :join(lookup) => {
-      is_needed = @columns_read[step + 1].any(at => at >= row.size)
-      prove every cells in lookup.table.rows {
-        if not is_needed
-            and could_become(
-              @plan,
-              @trail.goal(),
-              step + 1,
-              prospects.with_partner(lookup, row, cells),
-            ) {
-          could_become(@plan, @trail.goal(), step + 1, prospects.without_partner(lookup, row))
-        }
-      } by {
-        relevance.other_columns_are_ignored(
-          @plan,
-          @trail.goal(),
-          @columns_read,
-          step + 1,
-          prospects.with_partner(lookup, row, cells),
-          prospects.without_partner(lookup, row),
-        )
-      }
-
-      partners = if is_needed { with_each_partner(lookup, row) } else { [] }
-      partners + [with_no_partner(lookup, row)]
-    }
+    :join(lookup) => with_each_partner(lookup, row) + [with_no_partner(lookup, row)]
   }
 }
 

@@ -33,13 +33,7 @@ pub fn Need.is_met_by(self, cells: [Value]) -> Bool {
 // A row that a step might receive. A column is none if it has no value that can be counted on.
 pub type Guess = List<Value?>
 
-pub fn Pattern.fits_guess(self, row: Guess) -> Bool {
-  claim result == @admits(row)
-
-  @needs.all(need => need.is_met_by_guess(row))
-}
-
-fn Need.is_met_by_guess(self, row: Guess) -> Bool {
+pub fn Need.is_met_by_guess(self, row: Guess) -> Bool {
   claim result == @admits(row)
 
   @ways.any((columns, accepted) => pick_known(row, columns) is some(key) and accepted.has(key))

@@ -26,7 +26,34 @@ pub Problem is Shown {
   }
 }
 
-pub data Plan { from: Text, start: read Table, stages: List<Stage>, output_columns: List<Text> }
+pub type Plan {
+  pub readonly from: Text,
+  pub readonly start: read Table,
+  pub readonly stages: List<Stage>,
+  pub readonly output_columns: List<Text>,
+}
+  claim every step, stage in @stages {
+    has_width(stage.action, stage.columns.size, width_at(@stages, @output_columns, step + 1))
+  }
+
+// How many columns this step receives. After the last step, it's how many the output has.
+pub fn Plan.width(self, step: Size) -> Size {
+  if step < @stages.size { @stages[step].columns.size } else { @output_columns.size }
+}
+
+spec fn width_at(stages: [Stage], output_columns: [Text], step: Int) -> Int {
+  if stages.get(step) is some(stage) { stage.columns.size } else { output_columns.size }
+}
+
+// The action turns rows that have `before` columns into rows that have `after`.
+pub spec fn has_width(action: Action, before: Int, after: Int) -> Bool {
+  match action {
+    :filter(_) | :rename | :deduplicate(_, _) => after == before
+    :select(kept) => after == kept.size
+    :overwrite(write) => write.column <= before and after == max(before, write.column + 1)
+    :join(lookup) => after == before + lookup.added.size
+  }
+}
 
 // One step, and the columns of the rows that it receives.
 pub data Stage { columns: List<Text>, action: Action }
@@ -103,6 +130,9 @@ pub fn plan(sources: Tables, pipeline: Pipeline) -> Plan fails Problem {
   var layout = Layout { step: 0, columns: start.columns }, stages = List<Stage>()
   for at, step in pipeline.steps {
     invariant layout.columns == names.columns_before(sources, pipeline, at)
+    invariant every done, stage in stages {
+      has_width(stage.action, stage.columns.size, width_at(stages, layout.columns, done + 1))
+    }
 
     layout.step = at
     columns = copy layout.columns
@@ -122,6 +152,7 @@ fn Layout.advance(edit self, step: Step, sources: Tables) -> Action {
 
   claim succeeds == (names.are_known(sources, old @columns, step) and tables.are_distinct(after))
   claim if succeeds { @columns == after }
+  claim if succeeds { has_width(result, (old @columns).size, @columns.size) }
 
   action: Action = match step {
     :filter(condition) => :filter([@check(condition)])

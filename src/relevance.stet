@@ -1,157 +1,219 @@
-// Works out which of a row's columns can affect whether it becomes the described one.
+// Works out which of a row's values can affect whether it becomes the described one.
 
-import ./patterns { Guess, Pattern, cell }
+import ./patterns { Guess, Need, Pattern, cell }
 import ./plans { Plan, Stage }
-import ./prospects { could_become, may_give }
+import ./prospects { may_give }
 import ./values { Value }
 
-// Returns the columns that matter in each step's input, and then in the output.
-pub fn columns_read(plan: Plan, goal: Pattern) -> List<Set<Size>> {
-  claim are_enough(plan, goal, result)
+// A value that could help a row, if it's in this column. It's none if any could, as in a key.
+pub data Want { column: Size, value: Value? }
 
-  var found: List<Set<Size>> = [goal.columns_read()]
-  for stage in reverse plan.stages { found.push(read_before(stage, found[found.size - 1])) }
+// Returns the row's value, if it's the wanted one.
+pub fn Want.held_by(self, row: Guess) -> Value? {
+  claim result == @found_in(row)
 
-  found.reverse()
-  found
+  if @value is none or @value == row[@column] { row[@column] } else { none }
+}
+
+pub fn wants_of(need: Need) -> Set<Want> {
+  claim is_wanted(need, result)
+
+  var wants = Set<Want>()
+  for columns, accepted in need.ways {
+    invariant every done, listed in need.ways {
+      _rest.has(done) or every values in listed { is_covered(done, values, wants) }
+    }
+
+    spec so_far = wants
+    for values in accepted {
+      invariant every want in so_far { wants.has(want) }
+      invariant every done in accepted { _rest.has(done) or is_covered(columns, done, wants) }
+
+      wants.extend(exact_wants(columns, values))
+    }
+  }
+
+  wants
+}
+
+// Whether the wants cover every value that can help to meet the need.
+pub fn are_enough_for(wants: Set<Want>, need: Need) -> Bool {
+  claim result == is_wanted(need, wants)
+
+  need.ways.all((columns, accepted) => {
+    columns.all(column => wants.has(Want { column, value: none }))
+      or accepted.all(values => covers(wants, columns, values))
+  })
+}
+
+fn covers(wants: Set<Want>, columns: [Size], values: [Value]) -> Bool {
+  claim result == is_covered(columns, values, wants)
+
+  exact_wants(columns, values)
+    .all(want => wants.has(want) or wants.has(Want { ..want, value: none }))
+}
+
+fn exact_wants(columns: [Size], values: [Value]) -> List<Want> {
+  claim result.size == columns.size
+  claim every at, column in columns { result[at] == Want { column, value: values.get(at) } }
+
+  List.filled_by(columns.size, at => Want { column: columns[at], value: values[at] })
+}
+
+// Whether the step may leave something else in this column than it received there.
+pub fn may_change(stage: Stage, column: Size) -> Bool {
+  match stage.action {
+    :filter(_) | :rename | :deduplicate(_, _) => false
+    :select(_) => true
+    :overwrite(write) => column == write.column
+    :join(_) => column >= stage.columns.size
+  }
 }
 
 // A step's conditions don't count, since it's supposed to go the row's way.
-fn read_before(stage: Stage, after: Set<Size>) -> Set<Size> {
-  claim has_inputs(result, stage, after)
+pub fn wants_before(stage: Stage, after: Set<Want>) -> Set<Want> {
+  claim has_inputs(result, stage, after) and has_key(result, stage)
 
-  var columns = copy after
+  var wants = copy after
   match stage.action {
     :filter(_) | :rename | :deduplicate(_, _) => {}
-    :select(kept) => columns = Set.of(after.keys().map(at => kept[at]))
-    :overwrite(write) => if write.to is :column(at) and after.has(write.column) { columns.add(at) }
-    :join(lookup) => if after.any(at => at >= stage.columns.size) { columns.extend(lookup.row_key) }
+    :select(kept) =>
+      wants = Set.of(after.keys().map(want => Want { ..want, column: kept[want.column] }))
+    :overwrite(write) => if write.to is :column(column) {
+      written = after.keys().filter(want => want.column == write.column)
+      wants.extend(written.map(want => Want { ..want, column }))
+    }
+    :join(lookup) => wants.extend(lookup.row_key.map(column => Want { column, value: none }))
   }
 
-  columns.retain(at => at < stage.columns.size)
-  columns
+  wants.retain(want => want.column < stage.columns.size)
+  wants
 }
 
-// The same for what really becomes of a row, where each step's conditions do count. Duplicates are
-// left out of it, since whether a row is one depends on the other rows.
+// Returns the columns that decide what really becomes of a row, in each step's input and then in
+// the output. Duplicates are left out of it, since whether a row is one depends on the other rows.
 pub fn columns_used(plan: Plan, goal: Pattern) -> List<List<Size>> {
-  var columns = goal.columns_read()
-  var found: List<List<Size>> = [columns.keys()]
+  var wants = Set.of(goal.columns_read().keys().map(column => Want { column, value: none }))
+  var found: List<List<Size>> = [wants.map(want => want.column)]
   for stage in reverse plan.stages {
-    columns = read_before(stage, columns)
-    match stage.action {
-      :filter(checks) => columns.extend(checks.map(check => check.column))
-      :overwrite(write) => if write.when is some(check) { columns.add(check.column) }
-      :join(lookup) => columns.extend(lookup.row_key)
-      :rename | :select(_) | :deduplicate(_, _) => {}
+    wants = wants_before(stage, wants)
+    tested: List<Size> = match stage.action {
+      :filter(checks) => checks.map(check => check.column)
+      :overwrite(write) => if write.when is some(check) { [check.column] } else { [] }
+      :join(_) | :rename | :select(_) | :deduplicate(_, _) => []
     }
 
-    found.push(columns.keys())
+    wants.extend(tested.map(column => Want { column, value: none }))
+    found.push(wants.map(want => want.column))
   }
 
   found.reverse()
   found
 }
 
-pub spec fn are_enough(plan: Plan, goal: Pattern, read: [Set<Size>]) -> Bool {
-  read.size == plan.stages.size + 1
-    and (every step, stage in plan.stages { has_inputs(read[step], stage, read[step + 1]) })
-    and every need in goal.needs {
-      every columns, _ in need.ways {
-        every at in columns { read[plan.stages.size].has(at) }
-      }
-    }
+// The rest is for claims.
+
+pub spec fn Want.found_in(self, row: [Value?]) -> Value? {
+  if @value is none or @value == cell(row, @column) { cell(row, @column) } else { none }
 }
 
-// `earlier` has each column from which the step makes one of those in `after`.
-spec fn has_inputs(earlier: Set<Size>, stage: Stage, after: Set<Size>) -> Bool {
+// The row has every wanted value that the other has.
+pub spec fn is_as_good(row: [Value?], other: [Value?], wants: Set<Want>) -> Bool {
+  every want in wants {
+    want.found_in(other) is none or cell(row, want.column) == cell(other, want.column)
+  }
+}
+
+pub spec fn is_wanted(need: Need, wants: Set<Want>) -> Bool {
+  every columns, accepted in need.ways {
+    every values in accepted { is_covered(columns, values, wants) }
+  }
+}
+
+spec fn is_covered(columns: [Size], values: [Value], wants: Set<Want>) -> Bool {
+  every at, column in columns {
+    wants.has(Want { column, value: none }) or wants.has(Want { column, value: values.get(at) })
+  }
+}
+
+// `earlier` has each value from which the step makes one of those in `after`.
+pub spec fn has_inputs(earlier: Set<Want>, stage: Stage, after: Set<Want>) -> Bool {
   width = stage.columns.size
-  every at in after {
+  every want in after {
+    is_kept = want.column >= width or earlier.has(want)
     match stage.action {
-      :filter(_) | :rename | :deduplicate(_, _) => at >= width or earlier.has(at)
-      :select(kept) => if kept.get(at) is some(source) { source >= width or earlier.has(source) }
-      :overwrite(write) => (at >= width or earlier.has(at))
-        and (if at == write.column and write.to is :column(source) {
-          source >= width or earlier.has(source)
+      :filter(_) | :rename | :join(_) | :deduplicate(_, _) => is_kept
+      :select(kept) => if kept.get(want.column) is some(column) {
+        column >= width or earlier.has(Want { ..want, column })
+      }
+      :overwrite(write) => is_kept
+        and (if want.column == write.column and write.to is :column(column) {
+          column >= width or earlier.has(Want { ..want, column })
         })
-      :join(lookup) => if at < width {
-        earlier.has(at)
-      } else {
-        every key in lookup.row_key { key >= width or earlier.has(key) }
-      }
     }
   }
 }
 
-pub spec fn agree(row: [Value?], other: [Value?], columns: Set<Size>) -> Bool {
-  row.size == other.size and every at in columns { cell(row, at) == cell(other, at) }
-}
-
-// Two rows that agree on the columns that matter have the same prospects.
-pub proof fn other_columns_are_ignored(
-  plan: Plan,
-  goal: Pattern,
-  read: [Set<Size>],
-  step: Int,
-  row: Guess,
-  other: Guess,
-) {
-  require are_enough(plan, goal, read) and 0 <= step <= plan.stages.size
-  claim if agree(row, other, read[step]) and could_become(plan, goal, step, row) {
-    could_become(plan, goal, step, other)
-  }
-
-  decreases plan.stages.size - step
-
-  if step < plan.stages.size and agree(row, other, read[step]) {
-    stage = plan.stages[step]
-    prove every next: Guess {
-      if may_give(stage, row, next) and could_become(plan, goal, step + 1, next) {
-        could_become(plan, goal, step, other)
-      }
-    } by {
-      twin = twin_of(stage, read[step + 1], row, next, other)
-      twins_agree(stage, read[step], read[step + 1], row, next, other)
-      other_columns_are_ignored(plan, goal, read, step + 1, next, twin)
+pub spec fn has_key(wants: Set<Want>, stage: Stage) -> Bool {
+  if stage.action is :join(lookup) {
+    every column in lookup.row_key {
+      column >= stage.columns.size or wants.has(Want { column, value: none })
     }
   }
 }
 
-// What the step makes of `other`, if it goes the way that took `row` to `next`.
-spec fn twin_of(
-  stage: Stage,
-  after: Set<Size>,
-  row: [Value?],
-  next: [Value?],
-  other: [Value?],
-) -> [Value?] {
+// What the step makes of `row`, if it goes the way that took `other` to `next`.
+pub spec fn twin_of(stage: Stage, other: [Value?], next: [Value?], row: [Value?]) -> [Value?] {
   match stage.action {
-    :filter(_) | :rename | :deduplicate(_, _) => other
-    :select(kept) => kept.map(at => cell(other, at))
-    :overwrite(write) => if next == prospects.with_write(write, row) {
-      prospects.with_write(write, other)
+    :filter(_) | :rename | :deduplicate(_, _) => row
+    :select(kept) => kept.map(at => cell(row, at))
+    :overwrite(write) => if next == prospects.with_write(write, other) {
+      prospects.with_write(write, row)
     } else {
-      prospects.without_write(write, other)
+      prospects.without_write(write, row)
     }
-    :join(lookup) => if row.size <= next.size and after.any(at => at >= row.size) {
-      other + next[row.size..]
-    } else {
-      prospects.without_partner(lookup, other)
-    }
+    :join(_) => if other.size <= next.size { row + next[other.size..] } else { row }
   }
 }
 
-proof fn twins_agree(
+// A row that's as good as another can make whatever that one makes, or something as good.
+pub proof fn twin_is_as_good(
   stage: Stage,
-  earlier: Set<Size>,
-  after: Set<Size>,
-  row: Guess,
-  next: Guess,
+  earlier: Set<Want>,
+  after: Set<Want>,
   other: Guess,
+  next: Guess,
+  row: Guess,
 ) {
   require has_inputs(earlier, stage, after)
-    and agree(row, other, earlier)
-    and may_give(stage, row, next)
-  claim may_give(stage, other, twin_of(stage, after, row, next, other))
-  claim agree(next, twin_of(stage, after, row, next, other), after)
+    and has_key(earlier, stage)
+    and may_give(stage, other, next)
+  require row.size == other.size and is_as_good(row, other, earlier)
+  claim may_give(stage, row, twin_of(stage, other, next, row))
+  claim twin_of(stage, other, next, row).size == next.size
+  claim is_as_good(twin_of(stage, other, next, row), next, after)
+
+  if stage.action is :join(lookup) {
+    prove every cells in lookup.table.rows {
+      if prospects.is_partner(lookup, other, cells) { prospects.is_partner(lookup, row, cells) }
+    }
+
+    prove every cells in lookup.table.rows {
+      if next == prospects.with_partner(lookup, other, cells) {
+        twin_of(stage, other, next, row) == prospects.with_partner(lookup, row, cells)
+      }
+    }
+  }
+}
+
+pub proof fn need_stays_met(need: Need, wants: Set<Want>, row: Guess, other: Guess) {
+  require is_wanted(need, wants) and is_as_good(row, other, wants) and need.admits(other)
+  claim need.admits(row)
+}
+
+pub proof fn other_columns_are_kept(stage: Stage, row: Guess, next: Guess) {
+  require may_give(stage, row, next)
+  claim every column: Size {
+    may_change(stage, column) or cell(next, column) == cell(row, column)
+  }
 }

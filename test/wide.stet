@@ -164,6 +164,9 @@ fn filled_late(seed: u64, columns: Size) -> Question {
     steps.push(overwrite(name, :column(from), name, :not_equals(:text("none"))))
   }
 
+  // The email could come from there too, so that its trouble can't be ruled out by itself.
+  shared_column: Text = if is_from_account { "other_c0" } else { "default" }
+  steps.push(overwrite("email", :column(shared_column), "email", :equals(:null)))
   with_trouble(customer, account, steps)
 }
 
