@@ -1,0 +1,69 @@
+// Questions about exports that write fixed values.
+
+import json
+import whynot { Answer, Condition, Record, Step, Table, Tables, int }
+import ./shop { customers, join, overwrite }
+
+fn sources() -> Tables {
+  people = "id,name,spend,town\n1,Ann,250,York\n2,Bo,80,Bath\n3,Cy,120,York\n"
+  Map.of_pairs([
+    ("customers", Table.from_csv(people, numbers: ["id", "spend"])),
+    ("towns", Table.from_csv("town,region\nYork,North\nBath,South\nHull,East\n")),
+  ])
+}
+
+fn ask(steps: [Step], expected: Str) -> Answer {
+  whynot.explain(sources(), customers(steps), json.decode<Record>(expected))
+}
+
+// The lines that follow the answer's heading.
+fn details(steps: [Step], expected: Str) -> List<Text> {
+  ask(steps, expected).describe(customers(steps)).lines()[1..].map(line => line.trim())
+}
+
+// Each partial match's step and records.
+fn parts(steps: [Step], expected: Str) -> List<Text> {
+  :partial_matches(losses) = ask(steps, expected) else panic("there should be partial matches")
+  losses.map(loss => "{loss.step}: {loss.sources.map(it => "{it.table}[{it.record}]").join(" ")}")
+}
+
+fn set(column: Str, value: Str, when: Condition? = none) -> Step {
+  overwrite(column, :value(:text(value)), when)
+}
+
+fn towns() -> Step { join("towns", "town", "town") }
+
+fn big_spender() -> Condition { Condition { column: "spend", test: :at_least(int(200)) } }
+
+test "a fixed value doesn't make a row a partial match" {
+  uk = set("country", "UK")
+  asked: List<(List<Step>, Text)> = [
+    ([uk, towns()], "country"),
+    ([towns(), uk], "country"),
+    ([uk, :rename("country", "nation"), towns()], "nation"),
+    ([uk, overwrite("nation", :column("country")), towns()], "nation"),
+  ]
+  (steps, column) = asked[each(0..asked.size)]
+  expected = `{"region": "Mars", "` + column + `": "UK"}`
+  expect ask(steps, expected) is :no_source(_)
+  expect details(steps, expected) == [`towns has 0 records where region = "Mars"`]
+}
+
+test "beside a fixed value, just the records that hold their own part are listed" {
+  steps = [set("country", "UK"), towns()]
+  expect details(steps, `{"country": "UK", "region": "East"}`) == [
+    "Lost at steps[1], inner join with towns on town = towns.town:",
+    `towns[2] {"town":"Hull","region":"East"}`,
+    `has no partner for {"town":"Hull"}`,
+  ]
+  expect details(steps, `{"country": "UK", "name": "Ann", "region": "Mars"}`) == [
+    "Lost at steps[1], inner join with towns on town = towns.town:",
+    `customers[0] {"id":1,"name":"Ann","spend":250,"town":"York","country":"UK"}`,
+    "doesn't fit the description once joined to towns[0]",
+  ]
+}
+
+test "a value that's written under a condition makes a partial match" {
+  steps = [set("tier", "gold", big_spender()), towns()]
+  expect parts(steps, `{"tier": "gold", "region": "Mars"}`) == ["1: customers[0]"]
+}
