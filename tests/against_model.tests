@@ -3,11 +3,13 @@ import whynot { Answer, Condition, Loss, Pipeline, Record, Search, Source, Step,
 import ./model { Line, children, could_become, is_described, lines_before }
 import ./origins
 import ./questions { Question, question }
+import ./shop
 
 // Each seed makes several questions, since any one kind of answer is fairly rare.
 fn questions_from(seed: u64) -> List<Question> {
   var rng = random.new(seed)
   List.filled_by(20, _ => question(edit rng))
+    + List.filled_by(10, _ => questions.with_overwrites(edit rng))
 }
 
 test "each test passes the values that the model's does" {
@@ -102,7 +104,7 @@ fn is_candidate(asked: Question, position: Int, line: Line, is_whole: Bool) -> B
     origins.in_rows(asked.sources, asked.pipeline, position),
     line.record,
     asked.expected,
-  )
+  ) and origins.has_held_its_own(asked.sources, asked.pipeline, position, line, asked.expected)
 }
 
 fn is_on_track(asked: Question, step: Int, line: Line) -> Bool {
@@ -244,6 +246,27 @@ test "failing those, just the rows and records that hold their part are followed
       })
 
       expect lines_at(answer.losses(), position) == ended_rows(asked, position, false) + records
+    }
+  }
+}
+
+test "describing a column that's the same in every row never hides that there's no source" (
+  seed: u64,
+) {
+  for asked in questions_from(seed) {
+    if whynot.explain(asked.sources, asked.pipeline, asked.expected) is not :no_source(_) {
+      continue
+    }
+
+    for position in 0..=asked.pipeline.steps.size {
+      var pipeline = copy asked.pipeline, expected = copy asked.expected
+      for edit step in pipeline.steps[position..] {
+        if edit step is :select(names) { names.push("fixed") }
+      }
+
+      pipeline.steps.insert(position, shop.overwrite("fixed", :value(:text("UK"))))
+      expected["fixed"] = :text("UK")
+      expect whynot.explain(asked.sources, pipeline, expected) is :no_source(_)
     }
   }
 }

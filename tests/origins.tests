@@ -2,7 +2,7 @@
 // name, where the package works backward and by position.
 
 import whynot { Pipeline, Record, Step, Tables, Value }
-import ./model
+import ./model { Line }
 
 pub type Origin =
   | column(Text)
@@ -84,6 +84,42 @@ pub fn holds_part(origins: Origins, record: Record, expected: Record) -> Bool {
       :constant(written) => written == value
       :elsewhere(_) => true
     }))
+}
+
+// This row, or one that it was made from, has held a described value that wasn't just a fixed one.
+pub fn has_held_its_own(sources: Tables, pipeline: Pipeline, position: Int, line: Line, expected: Record) -> Bool {
+  var earlier = model.records(sources, pipeline.from)[line.sources[0].record], fixed = Set<Text>()
+  for at in 0..=position {
+    if sought(in_rows(sources, pipeline, at), expected).any(((column, value)) => {
+      earlier.record[column] == value and not fixed.has(column)
+    }) {
+      return true
+    }
+
+    if at == position { break }
+    next = model.children(sources, pipeline.steps[at], [earlier], 0)
+      .first_where(child => line.sources.first_items(child.sources.size) == child.sources)
+      else panic("the row got this far")
+    fixed = fixed_after(pipeline.steps[at], earlier, next, fixed)
+    earlier = next
+  }
+
+  false
+}
+
+// Returns the columns that hold a fixed value once the step has made `next` from `line`.
+fn fixed_after(step: Step, line: Line, next: Line, fixed: Set<Text>) -> Set<Text> {
+  Set.of(next.record.keys().filter(name => match step {
+    :rename(from, to) if name == to => fixed.has(from)
+    :overwrite(overwrite) if name == overwrite.column => match (overwrite.when, overwrite.to) {
+      (some(condition), _) => fixed.has(name) and not model.meets(line.record, condition)
+      (none, :value(_)) => true
+      (none, :column(other)) => fixed.has(other)
+    }
+    // The joined record has the key as a value of its own.
+    :join(join) if next.sources != line.sources and join.on.any(pair => pair.0 == name) => false
+    else => fixed.has(name)
+  }))
 }
 
 // One of these columns has a described value, or helps to look one up.

@@ -13,7 +13,12 @@ const table_names: List<Text> = ["main", "one", "two"]
 const table_columns: List<Text> = ["a", "b", "c"]
 
 // The pipeline starts with "main", and may join it again.
-pub fn question(edit rng: Rng) -> Question {
+pub fn question(edit rng: Rng) -> Question { question_with(edit rng, 0) }
+
+// About half of the steps are overwrites, so that they often feed and undo one another.
+pub fn with_overwrites(edit rng: Rng) -> Question { question_with(edit rng, 9) }
+
+fn question_with(edit rng: Rng, more_overwrites: Size) -> Question {
   values = palette(edit rng)
   var sources = Tables()
   for name in table_names {
@@ -22,7 +27,10 @@ pub fn question(edit rng: Rng) -> Question {
   }
 
   var columns = copy table_columns
-  steps = List.filled_by(1 + rng.below(6), at => step(edit rng, edit columns, "s{at}", values))
+  steps = List.filled_by(1 + rng.below(6), at => {
+    step(edit rng, edit columns, "s{at}", values, more_overwrites)
+  })
+
   var expected = Record()
   described = if rng.below(30) == 0 { 0 } else { 1 + rng.below(3) }
   for _ in 0..described { expected[one(edit rng, columns)] = one(edit rng, values) }
@@ -101,8 +109,8 @@ pub fn tests_of(a: Value, b: Value) -> List<Test> {
 }
 
 // Updates `columns` to those that the step leaves. `fresh` is a name that isn't in use.
-fn step(edit rng: Rng, edit columns: List<Text>, fresh: Text, values: [Value]) -> Step {
-  match rng.below(13) {
+fn step(edit rng: Rng, edit columns: List<Text>, fresh: Text, values: [Value], more_overwrites: Size) -> Step {
+  match rng.below(13 + more_overwrites) {
     0..=2 => :filter(condition(edit rng, columns, values))
     3 => :filter_any(List.filled_by(few(edit rng), _ => condition(edit rng, columns, values)))
     4 => {
@@ -115,19 +123,7 @@ fn step(edit rng: Rng, edit columns: List<Text>, fresh: Text, values: [Value]) -
       columns.truncate(max(columns.size - 1, 1))
       :select(columns)
     }
-    6..=7 => {
-      to: Operand = if rng.below(2) == 0 {
-        :value(one(edit rng, values))
-      } else {
-        :column(one(edit rng, columns))
-      }
-
-      when = if rng.below(3) > 0 { some(condition(edit rng, columns, values)) } else { none }
-      column = one(edit rng, columns + [fresh])
-      columns.push_unique(column)
-      :overwrite(Overwrite { column, to, when })
-    }
-    8..=10 => {
+    6..=8 => {
       on = List.filled_by(
         few(edit rng),
         _ => (one(edit rng, columns), one(edit rng, table_columns)),
@@ -139,9 +135,21 @@ fn step(edit rng: Rng, edit columns: List<Text>, fresh: Text, values: [Value]) -
 
       :join(Join { table: one(edit rng, table_names), on, kind, prefix: fresh })
     }
-    else => {
+    9..=10 => {
       key = List.filled_by(few(edit rng), _ => one(edit rng, columns))
       :deduplicate(Deduplicate { key, keep: one(edit rng, Keep.all) })
+    }
+    else => {
+      to: Operand = if rng.below(2) == 0 {
+        :value(one(edit rng, values))
+      } else {
+        :column(one(edit rng, columns))
+      }
+
+      when = if rng.below(3) > 0 { some(condition(edit rng, columns, values)) } else { none }
+      column = one(edit rng, columns + [fresh])
+      columns.push_unique(column)
+      :overwrite(Overwrite { column, to, when })
     }
   }
 }
