@@ -28,7 +28,9 @@ None.
 - An empty description is met by any row.
 - A row is a candidate if it would become the described one had each filter, anti join, duplicate and overwrite gone its way, or had a left join found nothing. So an overwrite can be blamed for not happening.
 - A joined table's record is a candidate of its own if it can supply the whole description, and gives more than the key.
-- A row that's given a described value by an overwrite, or by a left join's nulls, holds that part of the description from then on, so it can be a partial match.
+- A row that's given a described value by an overwrite with a condition, or by a left join's nulls, holds that part of the description from then on, so it can be a partial match.
+- A fixed value, written by an overwrite with no condition, doesn't make a row a partial match, even after a rename or a copy with no condition. It doesn't stop one either, so a record that already had that value still counts.
+- A joined record's key is its own value. So if a fixed value is described and used as a join's key, the rows that find a partner can be partial matches.
 - If a join's key pairs one of the row's columns with several of the table's, a described value is only looked for in the last of them.
 - An anti join's table is never searched, and its records are never candidates.
 - A table that's joined with itself can have one record reported twice at that step: as a row, and as a joined record.

@@ -38,7 +38,7 @@ Steps and records are numbered from 0. demo/main.stet is a longer example, with 
 |-|-|
 | `:present(rows)` | The output has these rows with all of the expected values. |
 | `:lost(report)` | Some records could have produced the row. The report has `losses` and `suggestions`. |
-| `:partial_matches(losses)` | None could, but these hold their own table's part of the description. Usually a join key is broken. |
+| `:partial_matches(losses)` | None could, but these hold their own table's part of the description. Usually a join key is broken. A fixed value that an overwrite gives every row doesn't count. |
 | `:no_source(searches)` | No record holds its table's part. Each search is a source column, a value and how many records have it. |
 
 A `Loss` has the `step`, the `sources` that the candidate was made from, the `row` as the step received it, and a `reason`, such as `:filtered`, `:no_partner(key)`, `:overwritten(column, old, new)` or `:replaced_by(sources)`.

@@ -105,6 +105,11 @@ pub fn Pattern.evidence(self) -> Need {
   evidence
 }
 
+// Whether this value, in this column, is enough to meet one of the needs.
+pub fn Pattern.is_evidence(self, column: Size, value: Value) -> Bool {
+  @needs.any(need => need.ways.get([column]) is some(accepted) and accepted.has([value]))
+}
+
 pub fn Pattern.with_need(take self, take need: Need) -> Pattern {
   @needs.push(need)
   self

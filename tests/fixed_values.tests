@@ -67,3 +67,27 @@ test "a value that's written under a condition makes a partial match" {
   steps = [set("tier", "gold", big_spender()), towns()]
   expect parts(steps, `{"tier": "gold", "region": "Mars"}`) == ["1: customers[0]"]
 }
+
+test "a copy or a repeat of a fixed value counts just where its condition is met" {
+  copied = overwrite("nation", :column("country"), big_spender())
+  expect parts([set("country", "UK"), copied, towns()], `{"nation": "UK", "region": "Mars"}`)
+    == ["2: customers[0]"]
+  repeated = [set("country", "UK"), set("country", "UK", big_spender()), towns()]
+  expect parts(repeated, `{"country": "UK", "region": "Mars"}`) == ["2: customers[0]"]
+}
+
+test "a record's own value still counts once the same one is written over it" {
+  expect parts([set("name", "Bo"), towns()], `{"name": "Bo", "region": "Mars"}`)
+    == ["1: customers[1]"]
+}
+
+test "a left join's nulls count, and so does a joined record's key" {
+  misjoined = join("towns", "name", "town", :left)
+  expect parts(
+    [misjoined, :rename("region", "none"), towns()],
+    `{"none": null, "region": "Mars"}`,
+  ).size == 3
+  steps = [set("home", "Hull"), join("towns", "home", "town"), :rename("region", "coast"), towns()]
+  expect parts(steps, `{"home": "Hull", "region": "Mars"}`)
+    == ["3: customers[0] towns[2]", "3: customers[1] towns[2]", "3: customers[2] towns[2]"]
+}

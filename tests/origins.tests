@@ -87,18 +87,23 @@ pub fn holds_part(origins: Origins, record: Record, expected: Record) -> Bool {
 }
 
 // This row, or one that it was made from, has held a described value that wasn't just a fixed one.
-pub fn has_held_its_own(sources: Tables, pipeline: Pipeline, position: Int, line: Line, expected: Record) -> Bool {
+pub fn has_held_its_own(
+  sources: Tables,
+  pipeline: Pipeline,
+  position: Int,
+  line: Line,
+  expected: Record,
+) -> Bool {
   var earlier = model.records(sources, pipeline.from)[line.sources[0].record], fixed = Set<Text>()
   for at in 0..=position {
-    if sought(in_rows(sources, pipeline, at), expected).any(((column, value)) => {
-      earlier.record[column] == value and not fixed.has(column)
-    }) {
+    if sought(in_rows(sources, pipeline, at), expected)
+        .any(((column, value)) => { earlier.record[column] == value and not fixed.has(column) }) {
       return true
     }
 
     if at == position { break }
     next = model.children(sources, pipeline.steps[at], [earlier], 0)
-      .first_where(child => line.sources.first_items(child.sources.size) == child.sources)
+        .first_where(child => line.sources.first_items(child.sources.size) == child.sources)
       else panic("the row got this far")
     fixed = fixed_after(pipeline.steps[at], earlier, next, fixed)
     earlier = next

@@ -109,7 +109,13 @@ pub fn tests_of(a: Value, b: Value) -> List<Test> {
 }
 
 // Updates `columns` to those that the step leaves. `fresh` is a name that isn't in use.
-fn step(edit rng: Rng, edit columns: List<Text>, fresh: Text, values: [Value], more_overwrites: Size) -> Step {
+fn step(
+  edit rng: Rng,
+  edit columns: List<Text>,
+  fresh: Text,
+  values: [Value],
+  more_overwrites: Size,
+) -> Step {
   match rng.below(13 + more_overwrites) {
     0..=2 => :filter(condition(edit rng, columns, values))
     3 => :filter_any(List.filled_by(few(edit rng), _ => condition(edit rng, columns, values)))
