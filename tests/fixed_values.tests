@@ -91,3 +91,20 @@ test "a left join's nulls count, and so does a joined record's key" {
   expect parts(steps, `{"home": "Hull", "region": "Mars"}`)
     == ["3: customers[0] towns[2]", "3: customers[1] towns[2]", "3: customers[2] towns[2]"]
 }
+
+test "with no source, the overwrite that writes another value follows the searches" {
+  steps = [set("country", "UK"), towns()]
+  blamed = `steps[0] overwrites country with "UK"`
+  expect details(steps, `{"country": "FR", "name": "Ann"}`)
+    == [`customers has 1 record where name = "Ann"`, blamed]
+  expect details(steps, `{"country": "FR"}`) == [blamed]
+}
+
+test "each such overwrite is listed under the column's described name" {
+  in_bath = Condition { column: "town", test: :equals(:text("Bath")) }
+  steps = [set("country", "UK"), set("country", "IE", in_bath), :rename("country", "nation")]
+  expect details(steps, `{"nation": "FR"}`) == [
+    `steps[0] overwrites nation with "UK"`,
+    `steps[1] overwrites nation with "IE" when town = "Bath"`,
+  ]
+}
