@@ -5,6 +5,7 @@ pub module
 import ./src/answers
 import ./src/backward
 import ./src/blame
+import ./src/conflicts
 import ./src/engine
 import ./src/names
 import ./src/patterns
@@ -34,7 +35,9 @@ pub type Problem = plans.Problem
 
 pub type Answer = answers.Answer
 pub type Report = answers.Report
+pub type Clues = answers.Clues
 pub type Search = blame.Search
+pub type Conflict = conflicts.Conflict
 pub type Source = engine.Source
 pub type Loss = blame.Loss
 pub type Reason = blame.Reason
@@ -117,6 +120,11 @@ pub fn explain(sources: Tables, pipeline: Pipeline, expected: Record) -> Answer 
     }
   }
 
+  // With no source, just the overwrites that give a described column another value are listed.
+  claim if succeeds and result is :no_source(clues) {
+    conflicts.are_exact(clues.overwrites, pipeline.steps, expected)
+  }
+
   output = run(sources, pipeline)
   plan = plans.plan(sources, pipeline)
   goal = backward.described(plan, expected)
@@ -137,5 +145,6 @@ pub fn explain(sources: Tables, pipeline: Pipeline, expected: Record) -> Answer 
 
   partial = backward.partial_trail(plan, goal)
   parts = blame.follow(plan, partial)
-  if parts.is_empty() { :no_source(blame.searches(plan, partial)) } else { :partial_matches(parts) }
+  if not parts.is_empty() { return :partial_matches(parts) }
+  :no_source(Clues { searches: blame.searches(plan, partial), overwrites: [] })
 }

@@ -2,6 +2,7 @@
 
 import json { Json }
 import ./blame { Loss, Reason, Search }
+import ./conflicts { Conflict }
 import ./engine { Source }
 import ./steps { Condition, Pipeline, Step, Test }
 import ./suggestions { Suggestion }
@@ -14,10 +15,13 @@ pub type Answer =
   | lost(Report)
   // None could, but these hold their own table's part of the description.
   | partial_matches(List<Loss>)
-  // No record holds its table's part. This is where the described values were looked for.
-  | no_source(List<Search>)
+  // No record holds its table's part.
+  | no_source(Clues)
 
 pub data Report { losses: List<Loss>, suggestions: List<Suggestion> }
+
+// Where the described values were looked for, and the overwrites that write other values.
+pub data Clues { searches: List<Search>, overwrites: List<Conflict> }
 
 pub Answer is Json
 
@@ -38,8 +42,8 @@ pub fn Answer.describe(self, pipeline: Pipeline) -> Text {
       + report.suggestions.flat_map(suggestion_lines)
     :partial_matches(losses) =>
       ["No records add up to that row, but these hold parts of it."] + loss_lines(losses, pipeline)
-    :no_source(searches) =>
-      ["No source record could have produced that row."] + searches.map(search_line)
+    :no_source(clues) =>
+      ["No source record could have produced that row."] + clues.searches.map(search_line)
   }
 
   lines.join("\n")

@@ -1,5 +1,7 @@
 import random
-import whynot { Answer, Condition, Loss, Pipeline, Record, Search, Source, Step, Test, Value }
+import whynot {
+  Answer, Condition, Conflict, Loss, Pipeline, Record, Search, Source, Step, Test, Value,
+}
 import ./model { Line, children, could_become, is_described, lines_before }
 import ./origins
 import ./questions { Question, question }
@@ -273,7 +275,8 @@ test "describing a column that's the same in every row never hides that there's 
 
 test "with no source, each value is counted in every column that it could come from" (seed: u64) {
   for asked in questions_from(seed) {
-    :no_source(found) = whynot.explain(asked.sources, asked.pipeline, asked.expected) else continue
+    :no_source(clues) = whynot.explain(asked.sources, asked.pipeline, asked.expected) else continue
+    found = clues.searches
     var wanted =
       searches(asked, asked.pipeline.from, origins.in_rows(asked.sources, asked.pipeline, 0))
     for position, step in asked.pipeline.steps {
@@ -286,6 +289,25 @@ test "with no source, each value is counted in every column that it could come f
 
     expect found.map(search => search.table) == wanted.map(search => search.table)
     expect without(found, wanted).is_empty()
+  }
+}
+
+test "with no source, each overwrite that could give a column another value is listed" (seed: u64) {
+  for asked in questions_from(seed) {
+    :no_source(clues) = whynot.explain(asked.sources, asked.pipeline, asked.expected) else continue
+    var wanted = List<Conflict>()
+    for position, step in asked.pipeline.steps {
+      :overwrite(overwrite) = step else continue
+      :value(value) = overwrite.to else continue
+      later = origins.in_rows(asked.sources, asked.pipeline, position + 1)
+      for column in asked.expected.keys().sorted() {
+        if later[column].has(:column(overwrite.column)) and asked.expected[column] != value {
+          wanted.push(Conflict { step: position, column, value })
+        }
+      }
+    }
+
+    expect clues.overwrites == wanted
   }
 }
 

@@ -1,6 +1,6 @@
 import json
 import whynot {
-  Answer, Condition, Join, Loss, Pipeline, Problem, Reason, Record, Search, Source, int,
+  Answer, Clues, Condition, Join, Loss, Pipeline, Problem, Reason, Record, Search, Source, int,
 }
 import ./shop { customers, deduplicate, filter, join, orders, overwrite, shop }
 
@@ -142,17 +142,19 @@ test "a key that only the joined table has is found there" {
     == [(0, order(3), :no_partner(json.decode<Record>(`{"customer": 9}`)))]
 }
 
+fn only_searches(searches: [Search]) -> Answer { :no_source(Clues { searches, overwrites: [] }) }
+
 test "a left join's table is searched too, and an anti join's isn't" {
   with_orders = customers([join("orders", "id", "customer", :left)])
   expect parts(with_orders, `{"order": 13, "name": "Zed"}`)
     == [(0, order(3), :no_partner(json.decode<Record>(`{"customer": 9}`)))]
   without_orders = customers([join("orders", "id", "customer", :anti)])
   expect ask(without_orders, `{"id": 9}`)
-    == :no_source([Search { table: "customers", column: "id", value: int(9), matches: 0 }])
+    == only_searches([Search { table: "customers", column: "id", value: int(9), matches: 0 }])
 }
 
 test "a search counts every record that has its value" {
-  expect ask(customers([]), `{"city": "Leeds", "id": 2}`) == :no_source([
+  expect ask(customers([]), `{"city": "Leeds", "id": 2}`) == only_searches([
     Search { table: "customers", column: "city", value: :text("Leeds"), matches: 2 },
     Search { table: "customers", column: "id", value: int(2), matches: 1 },
   ])
