@@ -10,6 +10,7 @@ None.
 6. Of the changes that let one of a filter's lost candidates past, a suggestion is the smallest that works, and the filter still passes all that it passed before.
 7. A misspelled table or column is refused, and is never explained as a missing record.
 8. Columns that have no bearing on one another add to a question's cost, and never multiply it.
+9. An overwrite that a no-source answer lists really is at that step and writes that value, and none that fits the rule in README.md is left out.
 
 # Other rules
 - The records that "could have produced" the row are those of the first table that fit the description once it's carried back through the steps, join keys included. If there are none, it's the records of any table that hold their own table's part of it, since a broken link between them is then the likely cause.
@@ -31,6 +32,7 @@ None.
 - A row that's given a described value by an overwrite with a condition, or by a left join's nulls, holds that part of the description from then on, so it can be a partial match.
 - A fixed value, written by an overwrite with no condition, doesn't make a row a partial match, even after a rename or a copy with no condition. It doesn't stop one either, so a record that already had that value still counts.
 - A joined record's key is its own value. So if a fixed value is described and used as a join's key, the rows that find a partner can be partial matches.
+- A no-source answer lists an overwrite even if a later one always replaces its value. It doesn't list one whose column only had the described name before being dropped or renamed, or that only feeds a join's key.
 - If a join's key pairs one of the row's columns with several of the table's, a described value is only looked for in the last of them.
 - An anti join's table is never searched, and its records are never candidates.
 - A table that's joined with itself can have one record reported twice at that step: as a row, and as a joined record.

@@ -39,11 +39,13 @@ Steps and records are numbered from 0. demo/main.stet is a longer example, with 
 | `:present(rows)` | The output has these rows with all of the expected values. |
 | `:lost(report)` | Some records could have produced the row. The report has `losses` and `suggestions`. |
 | `:partial_matches(losses)` | None could, but these hold their own table's part of the description. Usually a join key is broken. A fixed value that an overwrite gives every row doesn't count. |
-| `:no_source(searches)` | No record holds its table's part. Each search is a source column, a value and how many records have it. |
+| `:no_source(clues)` | No record holds its table's part. The clues are `searches` and `overwrites`. |
 
 A `Loss` has the `step`, the `sources` that the candidate was made from, the `row` as the step received it, and a `reason`, such as `:filtered`, `:no_partner(key)`, `:overwritten(column, old, new)` or `:replaced_by(sources)`.
 
 A `Suggestion` has a `step` and its `replacement`, which `applied_to(pipeline)` puts in place. It moves a bound, or makes an exception for one value. It counts the `expected_rows` that a rerun produced, the `other_rows` that it admitted, and the `displaced_rows` that then lost their place as duplicates.
+
+A `Search` is a source column, a described value and how many records have it. Each of the `overwrites` is a `Conflict`, whose `step` writes a fixed `value` other than the described one to a described `column`, or to one that's later renamed or copied to it. The column has the description's name for it.
 
 ## Tables and steps
 A `Table` comes from `Table.from_csv`, `from_json`, `of_records` or `new`. A value is `:null`, `:bool(b)`, `:text(s)` or an exact number, from `int(7)` or `number("19.99")`. Write dates as ISO text. A `Pipeline` is written in Stet as above, or read by `Pipeline.from_json`, with steps like these:
@@ -75,8 +77,11 @@ These hold for every call that returns, and are about the rows that this package
 **Losses**
 - A blamed step really receives the row or joined record, with the values and sources that are reported.
 - In a `:lost` answer, each reported row is a candidate, and the blamed step makes no candidate from it. Every row that a step stops in that way is reported.
-- Unless the row is present, every candidate, such as a record of the first table, is followed to a loss that has its sources. So the answer is `:partial_matches` or `:no_source` only if no step receives a candidate. What those two list is only tested.
+- Unless the row is present, every candidate, such as a record of the first table, is followed to a loss that has its sources. So the answer is `:partial_matches` or `:no_source` only if no step receives a candidate. The partial matches and the searches are only tested.
 - A joined table's record is in a `:lost` answer by itself only if the join makes no candidate from it. Choosing which of those records to report is only tested.
+
+**Overwrites**
+- A `:no_source` answer lists every overwrite that writes a fixed value other than the described one to a described column, or to one that's later renamed or copied to it, and no others. Each is at the step and writes the value that's reported. They come by step and then by column name, once each.
 
 **Suggestions**
 - Each one replaces a blamed simple filter with a filter on the same column, which passes every value that the old one did.

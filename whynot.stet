@@ -146,5 +146,8 @@ pub fn explain(sources: Tables, pipeline: Pipeline, expected: Record) -> Answer 
   partial = backward.partial_trail(plan, goal)
   parts = blame.follow(plan, partial)
   if not parts.is_empty() { return :partial_matches(parts) }
-  :no_source(Clues { searches: blame.searches(plan, partial), overwrites: [] })
+  :no_source(Clues {
+    searches: blame.searches(plan, partial),
+    overwrites: conflicts.find(pipeline.steps, expected),
+  })
 }

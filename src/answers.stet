@@ -4,7 +4,7 @@ import json { Json }
 import ./blame { Loss, Reason, Search }
 import ./conflicts { Conflict }
 import ./engine { Source }
-import ./steps { Condition, Pipeline, Step, Test }
+import ./steps { Condition, Overwrite, Pipeline, Step, Test }
 import ./suggestions { Suggestion }
 import ./values { Record }
 
@@ -42,8 +42,9 @@ pub fn Answer.describe(self, pipeline: Pipeline) -> Text {
       + report.suggestions.flat_map(suggestion_lines)
     :partial_matches(losses) =>
       ["No records add up to that row, but these hold parts of it."] + loss_lines(losses, pipeline)
-    :no_source(clues) =>
-      ["No source record could have produced that row."] + clues.searches.map(search_line)
+    :no_source(clues) => ["No source record could have produced that row."]
+      + clues.searches.map(search_line)
+      + clues.overwrites.map(conflict => conflict_line(conflict, pipeline))
   }
 
   lines.join("\n")
@@ -76,6 +77,12 @@ fn suggestion_lines(suggestion: Suggestion) -> List<Text> {
 fn search_line(search: Search) -> Text {
   found = search.matches.with_noun("record", "records")
   "  {search.table} has {found} where {search.column} = {search.value}"
+}
+
+fn conflict_line(conflict: Conflict, pipeline: Pipeline) -> Text {
+  :overwrite(overwrite) =
+    pipeline.steps[conflict.step] else panic("it's the pipeline that was asked about")
+  "  steps[{conflict.step}] overwrites {conflict.column} with {conflict.value}{when_text(overwrite)}"
 }
 
 fn reason_text(reason: Reason) -> Text {
@@ -113,12 +120,15 @@ fn step_text(step: Step) -> Text {
         :column(name) => name
       }
 
-      when = overwrite.when.map(condition => " when {condition_text(condition)}") else ""
-      "overwrite {overwrite.column} with {to}{when}"
+      "overwrite {overwrite.column} with {to}{when_text(overwrite)}"
     }
     :deduplicate(rule) if rule.key.is_empty() => "keep only the {rule.keep.name} row"
     :deduplicate(rule) => "keep the {rule.keep.name} row for each {rule.key.join(", ")}"
   }
+}
+
+fn when_text(overwrite: Overwrite) -> Text {
+  overwrite.when.map(condition => " when {condition_text(condition)}") else ""
 }
 
 fn condition_text(condition: Condition) -> Text { "{condition.column} {test_text(condition.test)}" }

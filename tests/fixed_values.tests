@@ -108,3 +108,41 @@ test "each such overwrite is listed under the column's described name" {
     `steps[1] overwrites nation with "IE" when town = "Bath"`,
   ]
 }
+
+fn conflicts(steps: [Step], expected: Str) -> List<Text> {
+  :no_source(clues) = ask(steps, expected) else panic("there should be no source")
+  clues.overwrites.map(it => "{it.step} {it.column} {it.value}")
+}
+
+test "an overwrite is listed once for each described column that it's copied to, by name" {
+  steps = [
+    set("c", "UK"),
+    overwrite("b", :column("c")),
+    overwrite("a", :column("b"), big_spender()),
+    overwrite("a", :column("c")),
+  ]
+  expect conflicts(steps, `{"c": "FR", "b": "UK", "a": "FR"}`) == [`0 a "UK"`, `0 c "UK"`]
+}
+
+test "an overwrite isn't listed if its value can't reach the described column" {
+  uk = set("name", "UK")
+  expect conflicts([overwrite("who", :column("name")), uk], `{"who": "Zed"}`).is_empty()
+  expect conflicts([uk, :rename("name", "was"), :rename("town", "name")], `{"name": "Zed"}`)
+    .is_empty()
+  expect conflicts([uk, :select(["id"]), overwrite("name", :column("id"))], `{"name": "Zed"}`)
+    .is_empty()
+  expect conflicts([set("town", "York"), towns()], `{"region": "Mars"}`).is_empty()
+}
+
+test "an overwrite is listed even if a later one writes the described value" {
+  expect conflicts([set("country", "UK"), set("country", "FR")], `{"country": "FR", "name": "Zed"}`)
+    == [`0 country "UK"`]
+}
+
+test "the searches and overwrites are in the answer's JSON" {
+  answer = ask([set("country", "UK"), towns()], `{"country": "FR", "name": "Ann"}`)
+  expect json.encode(answer)
+    == `{"no_source":{"searches":[{"table":"customers","column":"name","value":"Ann","matches":1}],`
+      + `"overwrites":[{"step":0,"column":"country","value":"UK"}]}}`
+  expect json.decode<Answer>(json.encode(answer)) == answer
+}
