@@ -45,6 +45,8 @@ A `Loss` has the `step`, the `sources` that the candidate was made from, the `ro
 
 A `Suggestion` has a `step` and its `replacement`, which `applied_to(pipeline)` puts in place. It moves a bound, or makes an exception for one value. It counts the `expected_rows` that a rerun produced, the `other_rows` that it admitted, and the `displaced_rows` that then lost their place as duplicates.
 
+A loss or a suggestion can be written as JSON alone, in the form that it has inside an answer.
+
 A `Search` is a source column, a described value and how many records have it. Each of the `overwrites` is a `Conflict`, whose `step` writes a fixed `value` other than the described one to a described `column`, or to one that's later renamed or copied to it. The column has the description's name for it.
 
 ## Tables and steps

@@ -1,5 +1,6 @@
 // Follows candidates forward, and finds the step that loses each one.
 
+import json { Json }
 import ./backward { Trail }
 import ./candidates { Finder }
 import ./engine { Row, Source }
@@ -16,6 +17,8 @@ pub data Loss {
   row: Record,            // The candidate as the step received it.
   reason: Reason,
 }
+
+pub Loss is Json
 
 pub type Reason =
   | filtered

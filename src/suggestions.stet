@@ -1,5 +1,6 @@
 // Finds the smallest change to a filter that produces the expected row, and tries it.
 
+import json { Json }
 import ./backward { Trail }
 import ./blame { Loss }
 import ./engine
@@ -18,6 +19,8 @@ pub data Suggestion {
   other_rows: Size,      // The new rows that don't.
   displaced_rows: Size,  // The rows that are gone, since a new one won their key as a duplicate.
 }
+
+pub Suggestion is Json
 
 // What a suggestion has to achieve, and the output that it's compared with.
 pub data Question {

@@ -121,3 +121,19 @@ test "an answer can be sent as JSON" {
   expect json.encode(answer).starts_with(`{"lost":{"losses":[{"step":1,"sources":[{"table":`)
   expect json.decode<whynot.Answer>(json.encode(answer)) == answer
 }
+
+test "a loss and a suggestion can each be sent alone, as they are in an answer" {
+  people = "id,name,spend,town\n1,Ann,250,York\n2,Bo,80,Bath\n3,Cy,120,York\n"
+  sources: whynot.Tables =
+    Map.of_pairs([("customers", whynot.Table.from_csv(people, numbers: ["id", "spend"]))])
+  pipeline = customers([filter("spend", :at_least(int(100)))])
+  answer = whynot.explain(sources, pipeline, json.decode<Record>(`{"name": "Bo"}`))
+  :lost(report) = answer else panic("Bo is filtered out")
+  loss = json.encode(report.losses[0])
+  suggestion = json.encode(report.suggestions[0])
+  expect json.encode(answer)
+    == `{"lost":{"losses":[` + loss + `],"suggestions":[` + suggestion + `]}}`
+  expect suggestion.contains(`"replacement":{"filter":{"column":"spend","test":{"at_least":80}}}`)
+  expect json.decode<whynot.Loss>(loss) == report.losses[0]
+  expect json.decode<whynot.Suggestion>(suggestion) == report.suggestions[0]
+}
