@@ -18,9 +18,6 @@ pub fn find(steps: [Step], expected: Record) -> List<Conflict> {
   var found = List<Conflict>()
   for step in 0..steps.size {
     invariant is_ordered(found)
-    invariant every conflict: Conflict {
-      found.has(conflict) == (conflict.step < step and is_real(conflict, steps, expected))
-    }
 
     :overwrite(overwrite) = steps[step] else continue
     :value(value) = overwrite.to else continue

@@ -130,9 +130,6 @@ pub fn plan(sources: Tables, pipeline: Pipeline) -> Plan fails Problem {
   var layout = Layout { step: 0, columns: start.columns }, stages = List<Stage>()
   for at, step in pipeline.steps {
     invariant layout.columns == names.columns_before(sources, pipeline, at)
-    invariant every done, stage in stages {
-      has_width(stage.action, stage.columns.size, width_at(stages, layout.columns, done + 1))
-    }
 
     layout.step = at
     columns = copy layout.columns

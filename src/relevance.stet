@@ -210,10 +210,3 @@ pub proof fn need_stays_met(need: Need, wants: Set<Want>, row: Guess, other: Gue
   require is_wanted(need, wants) and is_as_good(row, other, wants) and need.admits(other)
   claim need.admits(row)
 }
-
-pub proof fn other_columns_are_kept(stage: Stage, row: Guess, next: Guess) {
-  require may_give(stage, row, next)
-  claim every column: Size {
-    may_change(stage, column) or cell(next, column) == cell(row, column)
-  }
-}

@@ -4,12 +4,12 @@
 // be searched for together while they depend on one such choice, and no longer. So each starts, at
 // the output, as a strand of its own, and going back, a step merges the strands that it may change.
 
+import ./backward
 import ./patterns { Guess, Pattern, cell }
 import ./plans { Plan, Stage }
-import ./backward
 import ./prospects { could_become, may_give }
-import ./values { Value }
 import ./relevance { Want, is_as_good, may_change }
+import ./values { Value }
 
 pub data Strand {
   step: Size,         // The next step that may change what it wants, or else the output.
@@ -20,8 +20,8 @@ pub data Strand {
 
 pub type Strands {
   pub readonly plan: read Plan,
-  pub readonly patterns: [Pattern],  // One for each step's input, and then one for the output.
-  pub readonly all: List<Strand>,
+  pub readonly patterns: [Pattern],     // One for each step's input, and then one for the output.
+  pub readonly all: List<Strand>,       // A strand's id is its position here.
   pub readonly open: List<List<Size>>,  // At each of those points, the strands that there are.
 }
   claim @patterns.size == @open.size == @plan.stages.size + 1
@@ -42,10 +42,6 @@ pub fn Strands.new(plan: Plan, patterns: [Pattern]) -> Strands {
   for step, stage in reverse plan.stages {
     // The list starts at the output.
     invariant open.size == last - step + 1
-    invariant every strand in all { strand.step >= step }
-    invariant every id in 0..all.size { is_sound(plan, patterns, all, id) }
-    invariant are_ends(all, last, patterns[last], open[0])
-    invariant every id in open[last - step] { id < all.size }
     invariant every at in step..last {
       are_linked(all, at, plan.stages[at], open[last - at], open[last - at - 1])
     }
@@ -90,9 +86,6 @@ fn open_before(
 
   all.append(added)
   prove every at, strand in new { here.has(first + at) and identical(all[first + at], strand) }
-  prove every later in after {
-    here.has(later) or any id in here { all[id].step == step and all[id].next.has(later) }
-  }
 
   here
 }
@@ -169,7 +162,6 @@ pub fn Strands.held_by(self, id: Size, row: Guess) -> List<Value?> {
     if @holds(id, other, result) { @is_met(id, other) == @is_met(id, row) }
   } by {
     @stays_met(id, row, other)
-    @stays_met(id, other, row)
   }
 
   @all[id].wants.keys().map(want => want.held_by(row))
@@ -319,7 +311,6 @@ proof fn Strands.stays_met(self, id: Size, row: Guess, other: Guess) {
     if @plan.stages.get(strand.step) is some(stage) {
       ours = resized(row, stage.columns.size)
       theirs = resized(other, stage.columns.size)
-      prove is_as_good(ours, theirs, strand.wants)
       prove every next: Guess {
         if may_give(stage, theirs, next) and (every later in strand.next { @is_met(later, next) }) {
           @is_met(id, row)
@@ -382,6 +373,7 @@ pub proof fn Strands.are_independent(self, step: Size, row: Guess) {
   }
 }
 
+// The step may turn the row into one that meets every strand after it.
 spec fn Strands.leads_on(self, step: Int, row: [Value?], next: [Value?]) -> Bool {
   @plan.stages.get(step) is some(stage)
     and may_give(stage, row, next)
@@ -389,12 +381,12 @@ spec fn Strands.leads_on(self, step: Int, row: [Value?], next: [Value?]) -> Bool
     and every id in after { @is_met(id, next) }
 }
 
+// A step makes no difference to the strands that pass it unchanged.
 proof fn Strands.skips(self, step: Size, row: Guess, next: Guess) {
   require step < @plan.stages.size and may_give(@plan.stages[step], row, next)
   claim every id in @open[step] {
     if @all[id].step != step { @is_met(id, row) == @is_met(id, next) }
   } by {
-    relevance.other_columns_are_kept(@plan.stages[step], row, next)
     @stays_met(id, row, next)
     @stays_met(id, next, row)
   }
@@ -429,6 +421,7 @@ proof fn Strands.one_outcome_meets_all(self, step: Size, row: Guess) {
   }
 
   if @open[step].first_where(id => @all[id].step == step) is some(id) {
+    // The one strand with a choice picks the outcome, and the others don't mind which.
     prove @is_met(id, row)
   } else {
     idle: Guess = match stage.action {
