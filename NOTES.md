@@ -5,17 +5,19 @@ None.
 1. A row that's in the output is reported as present, and a row that isn't never is.
 2. A step is blamed only if it really receives the candidate, and passes on nothing from it that could still become the described row.
 3. No possible source goes unexplained: every record that could have produced the row is followed to where it was lost.
-4. A change is suggested only if the pipeline, rerun with that change, produces the described row.
-5. A suggestion's counts are the real difference between the two outputs.
+4. A suggestion or a set of changes is offered only if the pipeline, rerun with it, produces the described row.
+5. Its counts are the real difference between the two outputs.
 6. Of the changes that let one of a filter's lost candidates past, a suggestion is the smallest that works, and the filter still passes all that it passed before.
 7. A misspelled table or column is refused, and is never explained as a missing record.
 8. Columns that have no bearing on one another add to a question's cost, and never multiply it.
 9. An overwrite that a no-source answer lists really is at that step and writes that value, and none that fits the rule in README.md is left out.
+10. A route's obstacles are real and complete. If its row alone is let past the first few, the next is just where it's lost. Let past them all, it's in the output as described, unless the route ends at a join.
+11. Asking in full refuses the same questions and gives the same answer, and only adds to a lost one. The ordinary question pays nothing for it.
 
 # Other rules
 - The records that "could have produced" the row are those of the first table that fit the description once it's carried back through the steps, join keys included. If there are none, it's the records of any table that hold their own table's part of it, since a broken link between them is then the likely cause.
 - Each change just lets one lost candidate past one filter. Of those that produce the row, the "smallest" lets the fewest extra rows past that filter.
-- If two filters stop the same row, the first is blamed. No change is offered, since no change to one filter produces the row.
+- If two filters stop the same row, the first is blamed, and there's no suggestion for it. Asking in full lists the second as an obstacle, which isn't one of the answer's losses.
 - A row that's removed as a duplicate counts as overwritten, so that step can be blamed, as well as one that overwrites a column.
 - A change that only helps indirectly isn't offered, as when admitting an unrelated row would push out the duplicate that replaced the candidate.
 - No question is cut short, however costly, and there's no "gave up" answer.
@@ -39,6 +41,14 @@ None.
 - A record that a join makes into several rows has a loss for each of them that's a candidate.
 - Losses are listed by step, and then in row order, with a joined table's records last.
 - Each blamed simple filter gets at most one suggestion, and those with the fewest other rows come first, and then by step. `filter_any` gets none.
-- A suggestion's counts compare rows by their values, so a new row that displaces an identical one isn't counted.
+- The counts of a suggestion or a set compare rows by their values, so a new row that displaces an identical one isn't counted.
 - A bound moves to the candidate's own value. A value that no bound or list can admit, such as a null age, turns the filter into a `filter_any` with that exception.
 - Between changes that let equally many rows past, a bound comes before an exception, and an earlier candidate's exception before a later one's.
+- Once a join has split a route, the other joined rows are treated as usual. They can replace the route's row as a duplicate, and they aren't let past its later obstacles.
+- In a route's imagined run, a row that's let past can push out other rows as duplicates, and an overwrite that goes the other way can bring some back. Later obstacles take account of that.
+- An overwrite with no condition goes the other way by not happening, so a column that it adds is null.
+- A row that's really lost at an inner or left join has a route, with that one obstacle. A route that ends at a join has the sources that the join would receive.
+- A set works if its rerun has any described row, even one from another route.
+- Sets that change equally many filters are compared by their extra rows alone, even if they change different filters.
+- A route that one simple filter stops counts as stopped by simple filters alone. So if its change fails, the reason given is the duplicate.
+- Partial matches have no routes.
