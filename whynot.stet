@@ -10,6 +10,7 @@ import ./src/engine
 import ./src/names
 import ./src/patterns
 import ./src/plans
+import ./src/routes
 import ./src/steps
 import ./src/suggestions
 import ./src/tables
@@ -42,6 +43,7 @@ pub type Source = engine.Source
 pub type Loss = blame.Loss
 pub type Reason = blame.Reason
 pub type Suggestion = suggestions.Suggestion
+pub type Route = routes.Route
 
 pub fn int(number: Int) -> Value { values.int(number) }
 
@@ -150,4 +152,17 @@ pub fn explain(sources: Tables, pipeline: Pipeline, expected: Record) -> Answer 
     searches: blame.searches(plan, partial),
     overwrites: conflicts.find(pipeline.steps, expected),
   })
+}
+
+// Gives the same answer as `explain`. A lost one also has everything in each lost row's way.
+pub fn explain_in_full(sources: Tables, pipeline: Pipeline, expected: Record) -> Answer
+    fails Problem {
+  var answer = explain(sources, pipeline, expected)
+  if edit answer is :lost(report) {
+    plan = plans.plan(sources, pipeline)
+    trail = backward.whole_trail(plan, backward.described(plan, expected))
+    report.routes = routes.follow(plan, trail)
+  }
+
+  answer
 }

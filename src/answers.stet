@@ -4,6 +4,7 @@ import json { Json }
 import ./blame { Loss, Reason, Search }
 import ./conflicts { Conflict }
 import ./engine { Source }
+import ./routes { Route }
 import ./steps { Condition, Overwrite, Pipeline, Step, Test }
 import ./suggestions { Suggestion }
 import ./values { Record }
@@ -18,7 +19,11 @@ pub type Answer =
   // No record holds its table's part.
   | no_source(Clues)
 
-pub data Report { losses: List<Loss>, suggestions: List<Suggestion> }
+pub data Report {
+  losses: List<Loss>,
+  suggestions: List<Suggestion>,
+  routes: List<Route>? = none,  // Only a question that's asked in full has these.
+}
 
 // Where the described values were looked for, and the overwrites that write other values.
 pub data Clues { searches: List<Search>, overwrites: List<Conflict> }

@@ -228,7 +228,7 @@ fn lost_rows(step: Size, stage: Stage, input: Marked, output: Marked) -> List<Lo
     step,
     sources: input.rows[at].sources.value,
     row: record_of(stage.columns, input.rows[at].cells),
-    reason: reason_for(stage, input.rows, at, winners),
+    reason: reason_for(stage, input.rows[at].cells, input.rows[winners.get(at) else at]),
   })
 }
 
@@ -311,8 +311,8 @@ fn lost_records(
   losses
 }
 
-fn reason_for(stage: Stage, rows: [Row], at: Size, winners: [Size]) -> Reason {
-  cells = rows[at].cells.value
+// If the step removes duplicates, `kept` is the row that it keeps for this one's key.
+pub fn reason_for(stage: Stage, cells: [Value], kept: Row) -> Reason {
   match stage.action {
     :filter(_) => :filtered
     :rename | :select(_) => panic("a step that only moves columns keeps every candidate")
@@ -324,7 +324,7 @@ fn reason_for(stage: Stage, rows: [Row], at: Size, winners: [Size]) -> Reason {
     } else {
       :not_overwritten(write.name)
     }
-    :deduplicate(_, _) => :replaced_by(rows[winners[at]].sources.value)
+    :deduplicate(_, _) => :replaced_by(kept.sources.value)
   }
 }
 

@@ -109,9 +109,13 @@ fn joined(lookup: Lookup, row: Row, parent: Size) -> List<Row> {
 }
 
 pub fn overwritten(write: Write, cells: [Value]) -> List<Value> {
+  written_if(write.applies(cells), write, cells)
+}
+
+pub fn written_if(applies: Bool, write: Write, cells: [Value]) -> List<Value> {
   var result = copy cells
   if write.column == cells.size { result.push(:null) }
-  if write.applies(cells) {
+  if applies {
     result[write.column] = match write.to {
       :value(value) => value
       :column(at) => cells[at]
