@@ -125,7 +125,7 @@ fn comes_before(a: Value, b: Value) -> Bool {
   }
 }
 
-fn written(take line: Line, overwrite: Overwrite, applies: Bool) -> Line {
+pub fn written(take line: Line, overwrite: Overwrite, applies: Bool) -> Line {
   value: Value = match overwrite.to {
     :value(value) => value
     :column(name) => line.record[name]

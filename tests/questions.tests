@@ -53,6 +53,35 @@ pub fn with_duplicates(edit rng: Rng) -> Question {
   Question { sources, pipeline: Pipeline { from: "main", steps }, expected }
 }
 
+// Several filters and then several steps that remove duplicates, with other steps among them. Rows
+// then meet many obstacles, and letting one past changes what becomes of others.
+pub fn with_obstacles(edit rng: Rng) -> Question {
+  values: List<Value> = [int(0), int(1), int(2), int(3), one(edit rng, [int(4), :null])]
+  var sources = Tables()
+  for name in table_names {
+    size = if name == "main" { 12 } else { 6 }
+    rows = List.filled_by(size, _ => List.filled_by(3, _ => one(edit rng, values)))
+    sources[name] = Table.new(table_columns, rows)
+  }
+
+  var columns = copy table_columns, steps = List<Step>()
+  filters = 1 + rng.below(4)
+  for at in 0..filters + rng.below(4) {
+    if rng.below(3) == 0 { steps.push(step(edit rng, edit columns, "s{at}", values, 2)) }
+
+    if at < filters or rng.below(4) == 0 {
+      test = one(edit rng, tests_of(one(edit rng, values), one(edit rng, values))[..8])
+      steps.push(:filter(Condition { column: one(edit rng, columns), test }))
+    } else {
+      key = [one(edit rng, columns)]
+      steps.push(:deduplicate(Deduplicate { key, keep: one(edit rng, Keep.all) }))
+    }
+  }
+
+  expected: Record = Map.of_pairs([(one(edit rng, columns), one(edit rng, values))])
+  Question { sources, pipeline: Pipeline { from: "main", steps }, expected }
+}
+
 fn one<T: Copy + Owned>(edit rng: Rng, choices: [T]) -> T { choices[rng.below(choices.size)] }
 
 // The size of a key, or of a list of conditions.
