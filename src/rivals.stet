@@ -3,7 +3,7 @@
 
 import sorted { SortedMap }
 import ./engine { Row }
-import ./plans { Action, pick }
+import ./plans { pick }
 import ./steps { Keep }
 import ./values { Value }
 
@@ -11,13 +11,6 @@ import ./values { Value }
 pub data Delta { gone: List<Row> = [], new: List<Row> = [] }
 
 pub fn Delta.is_empty(self) -> Bool { @gone.is_empty() and @new.is_empty() }
-
-// Returns the change in what a step passes on, if it's one that treats each row by itself.
-pub fn Delta.after(self, action: Action) -> Delta {
-  require action is not :deduplicate(_, _)
-
-  Delta { gone: engine.apply(action, @gone), new: engine.apply(action, @new) }
-}
 
 // No two rows that a step receives have the same place, and they come in the order of their places.
 pub fn place_of(row: Row) -> List<Int> { row.sources.map(source => Int(source.record)) }

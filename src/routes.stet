@@ -1,15 +1,13 @@
 // Follows each lost row on, through the runs in which it alone is let past what stops it.
-//
-// Only a step that removes duplicates looks at other rows. So an imagined run is kept as the rows
-// that those steps receive. Letting a row past changes them, and the change is undone afterward.
 
 import json { Json }
 import ./backward { Trail }
 import ./blame { Loss }
 import ./candidates { Finder }
 import ./engine { Row, Source }
+import ./imagined { Imagined }
 import ./plans { Action, Plan }
-import ./rivals { Delta, Rivals }
+import ./rivals { Delta }
 import ./tables { record_of }
 
 pub data Route {
@@ -26,7 +24,9 @@ pub fn follow(plan: Plan, trail: Trail) -> List<Route> {
   proved require trail.is_valid(plan)
 
   var finder = Finder.new(plan, trail), run = Imagined.new(plan), routes = List<Route>()
-  var obstacles = List<Loss>(), tasks = visits(edit finder, 0, engine.first_rows(plan))
+  first_rows = engine.first_rows(plan)
+  var obstacles = List<Loss>(), tasks = visits(edit finder, 0, first_rows)
+  run.change(0, Delta { new: first_rows })
   while tasks.pop() is some(task) {
     match task {
       :take_back(step, delta) => {
@@ -41,13 +41,13 @@ pub fn follow(plan: Plan, trail: Trail) -> List<Route> {
         if not onward.is_empty() {
           tasks.append(onward)
         } else if let_past(plan.stages[step].action, row) is some(passed) {
-          obstacles.push(run.loss_of(step, row))
+          obstacles.push(loss_of(run, step, row))
           run.change(step + 1, Delta { gone: made, new: [passed] })
           tasks.push(:take_back(step + 1, Delta { gone: [passed], new: made }))
           tasks.push(:visit(step + 1, passed))
         } else {
           routes.push(Route {
-            obstacles: obstacles + [run.loss_of(step, row)],
+            obstacles: obstacles + [loss_of(run, step, row)],
             sources: row.sources.value,
             reaches_output: false,
           })
@@ -87,50 +87,12 @@ fn let_past(action: Action, row: Row) -> Row? {
   }
 }
 
-type Imagined {
-  plan: read Plan,
-  rivals: Map<Size, Rivals>,  // For each step that removes duplicates.
-  end: Size,                  // No step from here on removes any.
-}
-
-// Starts as the real run.
-fn Imagined.new(plan: Plan) -> Imagined {
-  var run = Imagined { plan, rivals: Map(), end: 0 }
-  for step, stage in plan.stages {
-    :deduplicate(key, keep) = stage.action else continue
-    run.rivals[step] = Rivals.new(key, keep)
-    run.end = step + 1
-  }
-
-  run.change(0, Delta { new: engine.first_rows(plan) })
-  run
-}
-
-// Changes the rows that the step `first` receives, and so those that later steps do.
-fn Imagined.change(edit self, first: Size, take delta: Delta) {
-  for step in first..@end {
-    if delta.is_empty() { return }
-    delta = if edit @rivals.get(step) is some(rivals) {
-      rivals.update(delta)
-    } else {
-      delta.after(@plan.stages[step].action)
-    }
-  }
-}
-
-// Returns what a step makes of one of the rows that it receives.
-fn Imagined.made_from(self, step: Size, row: Row) -> List<Row> {
-  rivals = @rivals.get(step) else return engine.apply(@plan.stages[step].action, [row])
-  if rivals.winner(row).sources == row.sources { [row] } else { [] }
-}
-
-fn Imagined.loss_of(self, step: Size, row: Row) -> Loss {
-  stage = @plan.stages[step]
-  kept = @rivals.get(step).map(rivals => rivals.winner(row)) else row
+fn loss_of(run: Imagined, step: Size, row: Row) -> Loss {
+  stage = run.plan.stages[step]
   Loss {
     step,
     sources: row.sources.value,
     row: record_of(stage.columns, row.cells),
-    reason: blame.reason_for(stage, row.cells, kept),
+    reason: blame.reason_for(stage, row.cells, run.winner(step, row) else row),
   }
 }
