@@ -80,6 +80,11 @@ pub fn Changes.passing(self, value: Value) -> Span? {
   if start < @bounds.size { Span { start, end: @bounds.size } } else { none }
 }
 
+// Returns the changes that pass nothing which this one doesn't, including itself.
+pub fn Changes.within(self, change: Size) -> Span {
+  Span { start: if change < @bounds.size { 0 } else { change }, end: change + 1 }
+}
+
 // Returns the step that takes the filter's place.
 pub fn Changes.replacement(self, change: Size) -> Step {
   claim is_looser(result, @column, @matcher.test)
