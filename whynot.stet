@@ -5,6 +5,7 @@ pub module
 import ./src/answers
 import ./src/backward
 import ./src/blame
+import ./src/change_sets
 import ./src/conflicts
 import ./src/engine
 import ./src/names
@@ -44,6 +45,9 @@ pub type Loss = blame.Loss
 pub type Reason = blame.Reason
 pub type Suggestion = suggestions.Suggestion
 pub type Route = routes.Route
+pub type ChangeSet = change_sets.ChangeSet
+pub type Replacement = change_sets.Replacement
+pub type NoChange = change_sets.NoChange
 
 pub fn int(number: Int) -> Value { values.int(number) }
 
@@ -154,14 +158,23 @@ pub fn explain(sources: Tables, pipeline: Pipeline, expected: Record) -> Answer 
   })
 }
 
-// Gives the same answer as `explain`. A lost one also has everything in each lost row's way.
+// Gives the same answer as `explain`. A lost one also has everything in each lost row's way, and if
+// there's no suggestion, a set of changes that gets the row through, or why there's none.
 pub fn explain_in_full(sources: Tables, pipeline: Pipeline, expected: Record) -> Answer
     fails Problem {
   var answer = explain(sources, pipeline, expected)
   if edit answer is :lost(report) {
     plan = plans.plan(sources, pipeline)
-    trail = backward.whole_trail(plan, backward.described(plan, expected))
-    report.routes = routes.follow(plan, trail)
+    goal = backward.described(plan, expected)
+    found = routes.follow(plan, backward.whole_trail(plan, goal))
+    if report.suggestions.is_empty() {
+      output = run(sources, pipeline)
+      question = suggestions.Question { sources, pipeline, expected, output }
+      report.change_set = change_sets.find(question, plan, goal, found)
+      if report.change_set is none { report.no_change = change_sets.why_none(pipeline, found) }
+    }
+
+    report.routes = found
   }
 
   answer

@@ -2,6 +2,7 @@
 
 import json { Json }
 import ./blame { Loss, Reason, Search }
+import ./change_sets { ChangeSet, NoChange }
 import ./conflicts { Conflict }
 import ./engine { Source }
 import ./routes { Route }
@@ -22,7 +23,10 @@ pub type Answer =
 pub data Report {
   losses: List<Loss>,
   suggestions: List<Suggestion>,
-  routes: List<Route>? = none,  // Only a question that's asked in full has these.
+  // Only a question that's asked in full has the rest.
+  routes: List<Route>? = none,
+  change_set: ChangeSet? = none,  // Only if there's no suggestion.
+  no_change: NoChange? = none,    // Only if there's neither.
 }
 
 // Where the described values were looked for, and the overwrites that write other values.

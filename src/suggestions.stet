@@ -93,32 +93,38 @@ pub fn Suggestion.applied_to(self, take pipeline: Pipeline) -> Pipeline {
   pipeline
 }
 
-// Runs the changed pipeline from the start. Returns none if it doesn't produce the expected row.
+// Returns none if the change doesn't produce the expected row.
 fn rerun(question: Question, step: Size, take replacement: Step) -> Suggestion? {
   claim if result is some(suggestion) { is_confirmed(question, suggestion) }
   claim if result is some(suggestion) {
     suggestion.step == step and suggestion.replacement == old replacement
   }
 
-  var suggestion = Suggestion {
-    step,
-    replacement,
-    expected_rows: 0,
-    other_rows: 0,
-    displaced_rows: 0,
-  }
+  var changed = copy question.pipeline
+  changed.steps[step] = replacement
+  Counts { expected_rows, other_rows, displaced_rows } = try count_rerun(question, changed)
+  Suggestion { step, replacement, expected_rows, other_rows, displaced_rows }
+}
 
-  output = engine.run(question.sources, suggestion.applied_to(question.pipeline)) catch _ {
+pub data Counts { expected_rows: Size, other_rows: Size, displaced_rows: Size }
+
+// Runs the changed pipeline from the start. Returns none if it doesn't produce the expected row.
+pub fn count_rerun(question: Question, changed: Pipeline) -> Counts? {
+  claim if result is some(counts) { is_rerun(question, changed, counts) }
+
+  output = engine.run(question.sources, changed) catch _ {
     panic("a looser filter reads the same column")
   }
 
-  suggestion.expected_rows = output.matching(question.expected).size
-  if suggestion.expected_rows == 0 { return none }
+  expected_rows = output.matching(question.expected).size
+  if expected_rows == 0 { return none }
 
-  // The old output had no expected row, so all of those are new.
-  suggestion.other_rows = count_extra(output.rows, question.output.rows) - suggestion.expected_rows
-  suggestion.displaced_rows = count_extra(question.output.rows, output.rows)
-  suggestion
+  Counts {
+    expected_rows,
+    // The old output had no expected row, so all of those are new.
+    other_rows: count_extra(output.rows, question.output.rows) - expected_rows,
+    displaced_rows: count_extra(question.output.rows, output.rows),
+  }
 }
 
 // Counts the rows that are left once each of `others` has cancelled one equal row.
@@ -153,18 +159,23 @@ spec fn extra(rows: [List<Value>], others: [List<Value>]) -> Int {
 
 spec fn copies(rows: [List<Value>], row: [Value]) -> Int { rows.count(other => other == row) }
 
-// The changed pipeline runs, it produces the expected row, and the counts are of its output.
 pub spec fn is_confirmed(question: Question, suggestion: Suggestion) -> Bool {
   if suggestion.step >= question.pipeline.steps.size { return false }
-  output = engine.run(question.sources, suggestion.applied_to(question.pipeline)) catch _ {
-    return false
-  }
-
-  is_counted(suggestion, question.expected, question.output, output)
+  is_rerun(question, suggestion.applied_to(question.pipeline), Counts {
+    expected_rows: suggestion.expected_rows,
+    other_rows: suggestion.other_rows,
+    displaced_rows: suggestion.displaced_rows,
+  })
 }
 
-spec fn is_counted(suggestion: Suggestion, expected: Record, before: Table, after: Table) -> Bool {
-  suggestion.expected_rows == after.count_described(expected) > 0
-    and suggestion.other_rows == extra(after.rows, before.rows) - suggestion.expected_rows
-    and suggestion.displaced_rows == extra(before.rows, after.rows)
+// The changed pipeline runs, it produces the expected row, and the counts are of its output.
+pub spec fn is_rerun(question: Question, changed: Pipeline, counts: Counts) -> Bool {
+  output = engine.run(question.sources, changed) catch _ { return false }
+  is_counted(counts, question.expected, question.output, output)
+}
+
+spec fn is_counted(counts: Counts, expected: Record, before: Table, after: Table) -> Bool {
+  counts.expected_rows == after.count_described(expected) > 0
+    and counts.other_rows == extra(after.rows, before.rows) - counts.expected_rows
+    and counts.displaced_rows == extra(before.rows, after.rows)
 }
