@@ -1,8 +1,6 @@
 import random
-import whynot {
-  Answer, Condition, Conflict, Loss, Pipeline, Record, Search, Source, Step, Test, Value,
-}
-import ./model { Line, children, could_become, is_described, lines_before }
+import whynot { Answer, Condition, Conflict, Loss, Pipeline, Record, Search, Source, Step }
+import ./model { Line, children, could_become, is_described, letting_in, lines_before, without }
 import ./origins
 import ./questions { Question, question }
 import ./shop
@@ -370,25 +368,8 @@ fn check_suggestions(asked: Question) {
   }
 }
 
-// Passes the value, and for a bound, everything between the two.
-fn letting_in(test: Test, value: Value) -> Test {
-  match test {
-    :at_least(bound) | :above(bound) if model.is_same_kind(value, bound) => :at_least(value)
-    :at_most(bound) | :below(bound) if model.is_same_kind(value, bound) => :at_most(value)
-    else => :equals(value)
-  }
-}
-
 fn with_step(asked: Question, position: Int, step: Step) -> Pipeline {
   var changed = copy asked.pipeline
   changed.steps[position] = step
   changed
-}
-
-fn without<T: Equal + Owned>(take rows: List<T>, others: [T]) -> List<T> {
-  for other in others {
-    if rows.find(other) is some(at) { _ = rows.remove(at) }
-  }
-
-  rows
 }

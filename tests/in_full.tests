@@ -1,7 +1,7 @@
 import random
-import whynot { Answer, Report, Route }
+import whynot { Answer, ChangeSet, Condition, Loss, Pipeline, Report, Route, Step, Table }
 import ./imagining
-import ./model { Line, is_described }
+import ./model { Line, is_described, lines_before, without }
 import ./questions { Question }
 
 fn questions_from(seed: u64) -> List<Question> {
@@ -63,4 +63,98 @@ fn check_route(asked: Question, route: Route) {
       line.sources == route.sources and is_described(line.record, asked.expected)
     })
   }
+}
+
+test "a set is offered just if one works, and it's the smallest and counted right" (seed: u64) {
+  for asked in questions_from(seed) { check_set(asked) }
+}
+
+test "sets are right when many of them tie, and the rows that they admit displace each other" (
+  seed: u64,
+) {
+  var rng = random.new(seed)
+  for _ in 0..10 { check_set(questions.with_many_sets(edit rng)) }
+}
+
+fn check_set(asked: Question) {
+  :lost(report) = in_full(asked) else return
+  if not report.suggestions.is_empty() {
+    expect report.change_set is none and report.no_change is none
+    return
+  }
+
+  filtered = imagining.routes(asked)
+    .filter(route => route.obstacles.all(loss => asked.pipeline.steps[loss.step] is :filter(_)))
+  working = filtered.filter(route => {
+    model.output(asked.sources, changed_for(asked, route))
+      .any(row => is_described(row, asked.expected))
+  })
+
+  best = working.min_by(route => (route.obstacles.size, extra_rows(asked, route))) else {
+    expect report.change_set is none
+    expect report.no_change
+      == if filtered.is_empty() { :other_obstacles } else { :lost_as_duplicate }
+    for route in filtered { check_duplicate(asked, route) }
+    return
+  }
+
+  before = model.output(asked.sources, asked.pipeline)
+  after = model.output(asked.sources, changed_for(asked, best))
+  added = without(after, before)
+  set = ChangeSet {
+    replacements: best.obstacles.map(loss => whynot.Replacement {
+      step: loss.step,
+      replacement: suggested_for(asked, loss),
+    }),
+    expected_rows: added.count(row => is_described(row, asked.expected)),
+    other_rows: added.count(row => not is_described(row, asked.expected)),
+    displaced_rows: without(before, after).size,
+  }
+
+  expect report.change_set == set and report.no_change is none
+  expect model.output(asked.sources, set.applied_to(asked.pipeline)) == after
+}
+
+fn condition_at(asked: Question, step: Size) -> Condition {
+  :filter(condition) = asked.pipeline.steps[step] else panic("it's a simple filter")
+  condition
+}
+
+fn changed_for(asked: Question, route: Route) -> Pipeline {
+  var changed = copy asked.pipeline
+  for loss in route.obstacles {
+    condition = condition_at(asked, loss.step)
+    test = model.letting_in(condition.test, loss.row[condition.column])
+    changed.steps[loss.step] = :filter_any([condition, Condition { ..condition, test }])
+  }
+
+  changed
+}
+
+fn extra_rows(asked: Question, route: Route) -> List<Int> {
+  route.obstacles.map(loss => {
+    lines_before(asked.sources, changed_for(asked, route), loss.step + 1)
+      .count(line => not model.meets(line.record, condition_at(asked, loss.step)))
+  })
+}
+
+// Returns what the ordinary question suggests, if there's only this row and this filter.
+fn suggested_for(asked: Question, loss: Loss) -> Step {
+  alone = Pipeline { from: "t", steps: [asked.pipeline.steps[loss.step]] }
+  answer = whynot.explain(Map.of_pairs([("t", Table.of_records([loss.row]))]), alone, loss.row)
+  :lost(report) = answer else panic("the filter stops the row")
+  report.suggestions[0].replacement
+}
+
+// With the route's changes made, the first step that leaves nothing of its row removes duplicates.
+fn check_duplicate(asked: Question, route: Route) {
+  for position, step in asked.pipeline.steps {
+    passed = lines_before(asked.sources, changed_for(asked, route), position + 1)
+    if not passed.any(line => route.sources.first_items(line.sources.size) == line.sources) {
+      expect step is :deduplicate(_)
+      return
+    }
+  }
+
+  panic("the row isn't lost")
 }

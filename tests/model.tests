@@ -1,7 +1,7 @@
 // A slow, plain account of what the steps do. It uses the package's types and calls none of its
 // functions, so that one slip can't change both.
 
-import whynot { Condition, Join, Overwrite, Pipeline, Record, Source, Step, Tables, Value }
+import whynot { Condition, Join, Overwrite, Pipeline, Record, Source, Step, Tables, Test, Value }
 
 const never_described: Value = :text("never described")
 
@@ -104,9 +104,16 @@ pub fn meets(record: Record, condition: Condition) -> Bool {
   }
 }
 
-pub fn is_same_kind(a: Value, b: Value) -> Bool {
-  a == b or comes_before(a, b) or comes_before(b, a)
+// Passes the value, and for a bound, everything between the two.
+pub fn letting_in(test: Test, value: Value) -> Test {
+  match test {
+    :at_least(bound) | :above(bound) if is_same_kind(value, bound) => :at_least(value)
+    :at_most(bound) | :below(bound) if is_same_kind(value, bound) => :at_most(value)
+    else => :equals(value)
+  }
 }
+
+fn is_same_kind(a: Value, b: Value) -> Bool { a == b or comes_before(a, b) or comes_before(b, a) }
 
 // The numbers that are drawn are short, so floats put them in the right order.
 fn comes_before(a: Value, b: Value) -> Bool {
@@ -186,4 +193,12 @@ pub fn records(sources: Tables, name: Text) -> List<Line> {
     ),
     sources: [Source { table: name, record: at }],
   })
+}
+
+pub fn without<T: Equal + Owned>(take rows: List<T>, others: [T]) -> List<T> {
+  for other in others {
+    if rows.find(other) is some(at) { _ = rows.remove(at) }
+  }
+
+  rows
 }

@@ -82,6 +82,31 @@ pub fn with_obstacles(edit rng: Rng) -> Question {
   Question { sources, pipeline: Pipeline { from: "main", steps }, expected }
 }
 
+// Each described row fails at least two of three filters, so there's no suggestion.
+// Duplicates are removed among and after the filters.
+pub fn with_many_sets(edit rng: Rng) -> Question {
+  names: List<Text> = ["a", "b", "c", "key", "other_key", "kind"]
+  rows = List.filled_by(16, _ => {
+    cells = [5, 5, 5, 4, 6].map(choices => rng.below(choices))
+    is_described = cells[..3].count(cell => cell < 3) >= 2 and rng.below(2) == 0
+    cells.map(cell => int(cell)) + [Value.bool(is_described)]
+  })
+
+  tests: List<Test> = [:at_least(int(3)), :one_of([int(3), int(4)])]
+  var steps: List<Step> =
+    table_columns.map(column => :filter(Condition { column, test: one(edit rng, tests) }))
+  for column in names[3..3 + rng.below(3)] {
+    rule = Deduplicate { key: [column], keep: one(edit rng, Keep.all) }
+    steps.insert(1 + rng.below(steps.size), :deduplicate(rule))
+  }
+
+  Question {
+    sources: Map.of_pairs([("main", Table.new(names, rows))]),
+    pipeline: Pipeline { from: "main", steps },
+    expected: Map.of_pairs([("kind", :bool(true))]),
+  }
+}
+
 fn one<T: Copy + Owned>(edit rng: Rng, choices: [T]) -> T { choices[rng.below(choices.size)] }
 
 // The size of a key, or of a list of conditions.
