@@ -47,8 +47,10 @@ pub fn Answer.describe(self, pipeline: Pipeline) -> Text {
   lines: List<Text> = match self {
     :present(rows) => ["Present in the output:"] + rows.map(row => "  {json.encode(row)}")
     :lost(report) => ["Missing from the output."]
-      + loss_lines(report.losses, pipeline)
+      + loss_lines(report.losses, pipeline, if report.routes is some(all) { all[..] } else { [] })
       + report.suggestions.flat_map(suggestion_lines)
+      + (report.change_set.map(change_set_lines) else [])
+      + (report.no_change.map(reason => [no_change_text(reason)]) else [])
     :partial_matches(losses) =>
       ["No records add up to that row, but these hold parts of it."] + loss_lines(losses, pipeline)
     :no_source(clues) => ["No source record could have produced that row."]
@@ -59,8 +61,9 @@ pub fn Answer.describe(self, pipeline: Pipeline) -> Text {
   lines.join("\n")
 }
 
-fn loss_lines(losses: [Loss], pipeline: Pipeline) -> List<Text> {
-  var lines = List<Text>()
+// The routes are in the order of the losses that they begin with.
+fn loss_lines(losses: [Loss], pipeline: Pipeline, routes: [Route] = []) -> List<Text> {
+  var lines = List<Text>(), shown = 0
   for at, loss in losses {
     if at == 0 or losses[at - 1].step != loss.step {
       lines.push("Lost at steps[{loss.step}], {step_text(pipeline.steps[loss.step])}:")
@@ -68,19 +71,65 @@ fn loss_lines(losses: [Loss], pipeline: Pipeline) -> List<Text> {
 
     lines.push("  {sources_text(loss.sources)} {json.encode(loss.row)}")
     lines.push("    {reason_text(loss.reason)}")
+    while routes.get(shown) is some(route) and route.obstacles[0] == loss {
+      lines.append(route_lines(route, pipeline))
+      shown += 1
+    }
   }
 
   lines
 }
 
+fn route_lines(route: Route, pipeline: Pipeline) -> List<Text> {
+  row = sources_text(route.sources)
+  if route.obstacles.size == 1 {
+    if not route.reaches_output { return ["    It can't be followed past this join."] }
+    return ["    If let past, {row} would reach the output."]
+  }
+
+  var lines: List<Text> = [
+    "    If let past, {row} would be stopped by steps that didn't really receive it:",
+  ]
+  for loss in route.obstacles[1..] {
+    lines.push("      steps[{loss.step}], {step_text(pipeline.steps[loss.step])}:")
+    lines.push("        {sources_text(loss.sources)} {json.encode(loss.row)}")
+    lines.push("          {imagined_reason_text(loss.reason)}")
+  }
+
+  lines.push(
+    if route.reaches_output {
+      "      If let past those too, it would reach the output."
+    } else {
+      "      It can't be followed past that join."
+    }
+  )
+
+  lines
+}
+
 fn suggestion_lines(suggestion: Suggestion) -> List<Text> {
-  others = suggestion.other_rows.with_noun("other row", "other rows")
-  displaced = suggestion.displaced_rows.with_noun("row", "rows")
-  ending = if suggestion.displaced_rows > 0 { ", and pushes out {displaced}" } else { "" }
   [
     "Change steps[{suggestion.step}] to {step_text(suggestion.replacement)}:",
-    "  a rerun produces the row, and admits {others}{ending}",
+    rerun_line(suggestion.other_rows, suggestion.displaced_rows),
   ]
+}
+
+fn change_set_lines(set: ChangeSet) -> List<Text> {
+  ["Change these steps together:"]
+    + set.replacements.map(one => "  steps[{one.step}] to {step_text(one.replacement)}")
+    + [rerun_line(set.other_rows, set.displaced_rows)]
+}
+
+fn rerun_line(other_rows: Size, displaced_rows: Size) -> Text {
+  others = other_rows.with_noun("other row", "other rows")
+  displaced = displaced_rows.with_noun("row", "rows")
+  ending = if displaced_rows > 0 { ", and pushes out {displaced}" } else { "" }
+  "  a rerun produces the row, and admits {others}{ending}"
+}
+
+table no_change_text(reason: NoChange) -> Text {
+  :other_obstacles   => "No change is offered: no route is stopped by simple filters alone."
+  :lost_as_duplicate => "No change is offered: with its filters changed, the row is lost as a duplicate."
 }
 
 fn search_line(search: Search) -> Text {
@@ -105,6 +154,20 @@ fn reason_text(reason: Reason) -> Text {
       "has its {column} changed from {old_value} to {new_value}"
     :not_overwritten(column) => "doesn't meet the condition, so its {column} isn't written"
     :replaced_by(winner) => "is replaced by {sources_text(winner)}"
+  }
+}
+
+fn imagined_reason_text(reason: Reason) -> Text {
+  match reason {
+    :filtered => "wouldn't pass"
+    :no_partner(key) => "would have no partner for {json.encode(key)}"
+    :wrong_partners(partners) =>
+      "wouldn't fit the description once joined to {sources_text(partners)}"
+    :excluded_by(source) => "would be excluded by {sources_text([source])}"
+    :overwritten(column, old_value, new_value) =>
+      "would have its {column} changed from {old_value} to {new_value}"
+    :not_overwritten(column) => "wouldn't meet the condition, so its {column} wouldn't be written"
+    :replaced_by(winner) => "would be replaced by {sources_text(winner)}"
   }
 }
 
