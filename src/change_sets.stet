@@ -84,7 +84,7 @@ pub fn find(question: Question, plan: Plan, goal: Pattern, routes: [Route]) -> C
 // A value that has to get past the simple filter at a step.
 data Wish { step: Size, value: Value }
 
-fn condition_at(pipeline: Pipeline, step: Size) -> Condition {
+fn condition_at(pipeline: Pipeline, step: Size) -> read Condition {
   :filter(condition) = pipeline.steps[step] else panic("the step is a simple filter")
   condition
 }

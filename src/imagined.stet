@@ -48,5 +48,7 @@ pub fn Imagined.made_from(self, step: Size, row: Row) -> List<Row> {
 
 // Returns the row that the step keeps for this one's key, if it's a step that removes duplicates.
 pub fn Imagined.winner(self, step: Size, row: Row) -> Row? {
-  @rivals.get(step).map(rivals => rivals.winner(row))
+  // Calling `map` here would copy all of the rivals, in a build that isn't optimized.
+  rivals = try @rivals.get(step)
+  rivals.winner(row)
 }
