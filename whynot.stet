@@ -131,6 +131,11 @@ pub fn explain(sources: Tables, pipeline: Pipeline, expected: Record) -> Answer 
     conflicts.are_exact(clues.overwrites, pipeline.steps, expected)
   }
 
+  // It has none of what asking in full adds.
+  claim if succeeds and result is :lost(report) {
+    report.routes is none and report.change_set is none and report.no_change is none
+  }
+
   output = run(sources, pipeline)
   plan = plans.plan(sources, pipeline)
   goal = backward.described(plan, expected)
@@ -162,6 +167,40 @@ pub fn explain(sources: Tables, pipeline: Pipeline, expected: Record) -> Answer 
 // there's no suggestion, a set of changes that gets the row through, or why there's none.
 pub fn explain_in_full(sources: Tables, pipeline: Pipeline, expected: Record) -> Answer
     fails Problem {
+  // It refuses the same questions, and only adds to a lost answer.
+  claim succeeds == (explain(sources, pipeline, expected) succeeds)
+  claim if succeeds {
+    answers.is_fuller(result, explain(sources, pipeline, expected))
+  }
+
+  // There's a set only if there's no suggestion, and a reason just if there's neither.
+  claim if succeeds and result is :lost(report) {
+    (report.change_set is none or report.suggestions.is_empty())
+      and (report.no_change is not none)
+        == (report.suggestions.is_empty() and report.change_set is none)
+  }
+
+  // The set produces the row, and its counts are right.
+  claim if succeeds and result is :lost(report) and report.change_set is some(set) {
+    change_sets.is_confirmed(
+      suggestions.Question { sources, pipeline, expected, output: run(sources, pipeline) },
+      set,
+    )
+  }
+
+  // It only changes simple filters, and each still passes all that it did.
+  claim if succeeds and result is :lost(report) and report.change_set is some(set) {
+    change_sets.only_loosens(pipeline, set.replacements)
+  }
+
+  // A duplicate is the reason just if some route is stopped by simple filters alone.
+  claim if succeeds and result is :lost(report) and report.no_change is some(reason) {
+    report.routes is some(all)
+      and (reason == :lost_as_duplicate) == any route in all {
+        every loss in route.obstacles { pipeline.steps.get(loss.step) is some(:filter(_)) }
+      }
+  }
+
   var answer = explain(sources, pipeline, expected)
   if edit answer is :lost(report) {
     plan = plans.plan(sources, pipeline)

@@ -34,6 +34,15 @@ pub data Clues { searches: List<Search>, overwrites: List<Conflict> }
 
 pub Answer is Json
 
+// The answers are the same, except for what asking in full adds to a lost one.
+pub spec fn is_fuller(full: Answer, ordinary: Answer) -> Bool {
+  :lost(before) = ordinary else return identical(full, ordinary)
+  full is :lost(after)
+    and identical(after.losses, before.losses)
+    and identical(after.suggestions, before.suggestions)
+    and after.routes is not none
+}
+
 pub fn Answer.losses(self) -> [Loss] {
   match self {
     :lost(report) => report.losses

@@ -52,6 +52,9 @@ fn has_only_filters(pipeline: Pipeline, route: Route) -> Bool {
 
 // The question must have no suggestion, which shows that no change to one filter works.
 pub fn find(question: Question, plan: Plan, goal: Pattern, routes: [Route]) -> ChangeSet? {
+  claim if result is some(set) { is_confirmed(question, set) }
+  claim if result is some(set) { only_loosens(question.pipeline, set.replacements) }
+
   pipeline = question.pipeline
   var wishes = Set<List<Wish>>()
   for route in routes {
@@ -81,6 +84,24 @@ pub fn find(question: Question, plan: Plan, goal: Pattern, routes: [Route]) -> C
   ChangeSet { replacements, expected_rows, other_rows, displaced_rows }
 }
 
+// The changed pipeline runs, it produces the expected row, and the counts are of its output.
+pub spec fn is_confirmed(question: Question, set: ChangeSet) -> Bool {
+  if any one in set.replacements { one.step >= question.pipeline.steps.size } { return false }
+  suggestions.is_rerun(question, set.applied_to(question.pipeline), Counts {
+    expected_rows: set.expected_rows,
+    other_rows: set.other_rows,
+    displaced_rows: set.displaced_rows,
+  })
+}
+
+// Each replaces a simple filter with one that reads the same column, and passes all that it did.
+pub spec fn only_loosens(pipeline: Pipeline, replacements: [Replacement]) -> Bool {
+  every one in replacements {
+    pipeline.steps.get(one.step) is some(:filter(condition))
+      and loosening.is_looser(one.replacement, condition.column, condition.test)
+  }
+}
+
 // A value that has to get past the simple filter at a step.
 data Wish { step: Size, value: Value }
 
@@ -90,6 +111,12 @@ fn condition_at(pipeline: Pipeline, step: Size) -> read Condition {
 }
 
 fn changes_for(pipeline: Pipeline, wishes: Set<List<Wish>>) -> Map<Size, Changes> {
+  claim every step, own in result {
+    pipeline.steps.get(step) is some(:filter(condition))
+      and own.column == condition.column
+      and own.matcher.test == condition.test
+  }
+
   var rejected = Map<Size, List<Value>>(), changes = Map<Size, Changes>()
   for own in wishes {
     for wish in own { rejected.get_or_insert(wish.step, []).push(wish.value) }
