@@ -60,6 +60,17 @@ test "of sets that tie at every filter, the earliest route's is offered" {
     == set_of([(0, filter("a", z)), (1, filter("b", z))], (1, 0, 0))
 }
 
+test "if that one fails, the next route's is offered" {
+  // Each set lets one row past the first filter, and two past the second. Bo replaces the first
+  // Ann.
+  people = "name,a,b,key\nAnn,p,p,1\nAnn,q,q,2\nAnn,r,p,3\nBo,,p,1\nCy,,q,4\n"
+  steps = [filter("a", :one_of([:null])), filter("b", :one_of([])), deduplicate("key", :last)]
+  sources: Tables = Map.of_pairs([("t", Table.from_csv(people))])
+  q = whynot.Value.text("q")
+  expect offered(Pipeline { from: "t", steps }, `{"name": "Ann"}`, sources)
+    == set_of([(0, filter("a", :one_of([:null, q]))), (1, filter("b", :one_of([q])))], (1, 1, 0))
+}
+
 test "there's no change if no route is stopped by simple filters alone" {
   by_total = big_spenders([join_orders(), at_least("total", 100)])
   expect why_none(by_total, `{"name": "Di"}`) == :other_obstacles
