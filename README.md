@@ -1,5 +1,5 @@
 # whynot
-Explains why an expected record isn't in a transformation's output. Give it the source tables, the steps as data, and some of the values that the row should have. It names the filter, join or overwrite that stopped each possible source, and the smallest change to a simple filter that would let the row through.
+Explains why an expected record isn't in a transformation's output. Give it the source tables, the steps as data, and some of the values that the row should have. It names the filter, join or overwrite that stopped each possible source, and the smallest change to a simple filter that would let the row through. Asked in full, it also lists everything else in the row's way, and can change several filters at once.
 
 Add it to your program with `stet add PATH/TO/whynot my/whynot`, and then:
 
@@ -49,6 +49,57 @@ A loss or a suggestion can be written as JSON alone, in the form that it has ins
 
 A `Search` is a source column, a described value and how many records have it. Each of the `overwrites` is a `Conflict`, whose `step` writes a fixed `value` other than the described one to a described `column`, or to one that's later renamed or copied to it. The column has the description's name for it.
 
+## Asking in full
+`explain_in_full` takes the same question, refuses the same ones, and gives the same answer. A lost one then also says what else is in each row's way, and how to get it through.
+
+```stet
+  people = "name,spend,status\nAnn,250,active\nBo,80,lapsed\nCy,95,active\n"
+  sources["customers"] = Table.from_csv(people, numbers: ["spend"])
+  pipeline = Pipeline {
+    from: "customers",
+    steps: [
+      :filter(Condition { column: "spend", test: :at_least(int(100)) }),
+      :filter(Condition { column: "status", test: :equals(:text("active")) }),
+    ],
+  }
+
+  answer = whynot.explain_in_full(sources, pipeline, Map.of_pairs([("name", :text("Bo"))]))
+  Console.print(answer.describe(pipeline))
+  if answer is :lost(report) and report.change_set is some(set) {
+    Console.print("{whynot.run(sources, set.applied_to(pipeline)).rows.size} rows")
+  }
+```
+```
+Missing from the output.
+Lost at steps[0], filter spend >= 100:
+  customers[1] {"name":"Bo","spend":80,"status":"lapsed"}
+    doesn't pass
+    If let past, customers[1] would be stopped by steps that didn't really receive it:
+      steps[1], filter status = "active":
+        customers[1] {"name":"Bo","spend":80,"status":"lapsed"}
+          wouldn't pass
+      If let past those too, it would reach the output.
+Change these steps together:
+  steps[0] to filter spend >= 80
+  steps[1] to filter status in ["active","lapsed"]
+  a rerun produces the row, and admits 1 other row
+3 rows
+```
+The report has three more fields. They're optional, and are left out of the JSON when they're none, as they always are after `explain`.
+
+**`routes`** follows each lost row on, in an imagined run where it alone is let past what stopped it. A filter or an anti join lets it past unchanged, an overwrite goes the other way, and a duplicate is kept as well as the row that replaced it. An inner or left join splits the route, one for each joined row that's still a candidate, and ends it if there's none. A `Route` has its `obstacles` in step order, each a `Loss`, of which only the first really happened. It also has the `sources` that it ends with, and `reaches_output`. Routes come in the order of their losses, and then in row order. A joined table's record that's reported by itself has none.
+
+**`change_set`** is only there if there's no suggestion. Each route whose obstacles are all simple filters gives a set, which changes each of them as a suggestion would. Of the sets that produce the row, the one offered changes the fewest filters. Then it lets the fewest extra rows past its first filter, then past its second and so on, and then it's the earliest route's. A `ChangeSet` has its `replacements` in step order, each with a `step` and its `replacement`, and a suggestion's three counts. `applied_to(pipeline)` makes all of its changes.
+
+**`no_change`** says why there's neither. It's `:other_obstacles` if no route is stopped by simple filters alone. It's `:lost_as_duplicate` if some are, but with their changes made the row is lost as a duplicate.
+
+A route or a set can be written as JSON alone.
+
+Asking in full costs the ordinary question and a few more runs. With 100,000 customers, 300,000 orders and 60,000 routes, it takes about 1.5 seconds and 500 MB. Three things make it costly:
+- Many routes. Each obstacle of each route has a copy of the row, so a broad description can make a very large answer. 600,000 routes took 14 seconds and 5 GB.
+- Joins after a loss. Each lost row is paired with all of its partners, even if few of them fit the description. So a filter that guards a many-to-many join can cost as much as a run without it: 6,000 lost rows with 6,000 partners each took 7 seconds.
+- Many sets that fail or tie. The smallest are tried first, and going from one set to the next costs as much as the rows that they treat differently. That's little if they differ in one filter, but can be a rerun for each if they differ in several: 5,000 failing sets that each moved two bounds took 4 seconds, with 10,000 records.
+
 ## Tables and steps
 A `Table` comes from `Table.from_csv`, `from_json`, `of_records` or `new`. A value is `:null`, `:bool(b)`, `:text(s)` or an exact number, from `int(7)` or `number("19.99")`. Write dates as ISO text. A `Pipeline` is written in Stet as above, or read by `Pipeline.from_json`, with steps like these:
 
@@ -89,8 +140,14 @@ These hold for every call that returns, and are about the rows that this package
 - Each one replaces a blamed simple filter with a filter on the same column, which passes every value that the old one did.
 - No filter has two, and those with the fewest other rows come first.
 
+**Asking in full**
+- It refuses exactly the questions that `explain` does. Its answer is the same, except that a lost one gains routes, and may gain a set or a reason. That a refusal has the same `Problem` is only tested.
+- There's a set only if there's no suggestion, and a reason exactly when there's neither.
+- A set only replaces simple filters, each with a filter on the same column that passes every value that the old one did.
+- The reason is `:lost_as_duplicate` exactly when one of the listed routes has only simple filters as obstacles. The routes themselves are only tested.
+
 ## What's checked on every call
-A suggestion's pipeline produces the expected row, and its three counts are the real difference between the outputs. That's because each is rerun before it's offered, and it's proved that none skips the rerun or is miscounted.
+The pipeline that a suggestion or a set makes produces the expected row, and its three counts are the real difference between the outputs. That's because each is rerun before it's offered, and it's proved that none skips the rerun or is miscounted.
 
 Indexes are also checked as the code runs, so a bug there would panic. It isn't proved that the package never panics.
 
@@ -101,5 +158,7 @@ Random questions are compared with a slow, plain model in tests/, which calls no
 - Which joined records are reported. The model says which have to be and which mustn't be, and leaves open a record whose key alone could also supply the description.
 - Just which rows and records are in `:partial_matches`, and each search and count in `:no_source`.
 - That a filter gets a suggestion whenever letting one of its lost candidates past would work, that it's the smallest such change, and how ties are settled. No other changes are tried.
+- That each route's obstacles are real and complete, and that the routes are all there and in order. The model makes every imagined run from the start.
+- That a set is offered whenever a route's would work, that it's the smallest, and that its replacements are a suggestion's and in step order. When none works, that it's a duplicate that loses the row.
 
-Reading tables, the `Problem` for each bad name, and the wording are tested by examples. test/large.stet asks about 200,000 records, test/costs.stet limits the time and memory of questions about many-to-many joins and large groups of duplicates, and test/wide.stet does that for many overwritten columns.
+Reading tables, the `Problem` for each bad name, and the wording are tested by examples. test/large.stet asks about 200,000 records, test/costs.stet limits the time and memory of questions about many-to-many joins and large groups of duplicates, and test/wide.stet does that for many overwritten columns. test/in_full.stet times questions with many routes and many sets.
