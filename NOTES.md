@@ -1,5 +1,5 @@
 # Open questions
-None.
+- What should be offered when rounding a bound loses the row? The looser filter can admit a duplicate that replaces it. The ticket on rounding says to round every moved bound, but rule 4 says that what's offered has to work. For now that bound is offered unrounded, and the answer doesn't say why. A finer unit might be more use.
 
 # Rules that always hold
 1. A row that's in the output is reported as present, and a row that isn't never is.
@@ -7,12 +7,14 @@ None.
 3. No possible source goes unexplained: every record that could have produced the row is followed to where it was lost.
 4. A suggestion or a set of changes is offered only if the pipeline, rerun with it, produces the described row.
 5. Its counts are the real difference between the two outputs.
-6. Of the changes that let one of a filter's lost candidates past, a suggestion is the smallest that works, and the filter still passes all that it passed before.
+6. Of the changes that let one of a filter's lost candidates past, a suggestion is the smallest that works, before any rounding, and the filter still passes all that it passed before.
 7. A misspelled table or column is refused, and is never explained as a missing record.
 8. Columns that have no bearing on one another add to a question's cost, and never multiply it.
 9. An overwrite that a no-source answer lists really is at that step and writes that value, and none that fits the rule in README.md is left out.
 10. A route's obstacles are real and complete. If its row alone is let past the first few, the next is just where it's lost. Let past them all, it's in the output as described, unless the route ends at a join.
 11. Asking in full refuses the same questions and gives the same answer, and only adds to a lost one. The ordinary question pays nothing for it.
+12. A rounded filter passes every value that the unrounded change would, and its bound is less than one unit from the unrounded one.
+13. Rounding only changes moved bounds, their counts and the order of suggestions. A question with no rounding pays nothing for it.
 
 # Other rules
 - The records that "could have produced" the row are those of the first table that fit the description once it's carried back through the steps, join keys included. If there are none, it's the records of any table that hold their own table's part of it, since a broken link between them is then the likely cause.
@@ -42,7 +44,7 @@ None.
 - Losses are listed by step, and then in row order, with a joined table's records last.
 - Each blamed simple filter gets at most one suggestion, and those with the fewest other rows come first, and then by step. `filter_any` gets none.
 - The counts of a suggestion or a set compare rows by their values, so a new row that displaces an identical one isn't counted.
-- A bound moves to the candidate's own value. A value that no bound or list can admit, such as a null age, turns the filter into a `filter_any` with that exception.
+- A bound moves to the candidate's own value, unless it's rounded. A value that no bound or list can admit, such as a null age, turns the filter into a `filter_any` with that exception.
 - Between changes that let equally many rows past, a bound comes before an exception, and an earlier candidate's exception before a later one's.
 - Once a join has split a route, the other joined rows are treated as usual. They can replace the route's row as a duplicate, and they aren't let past its later obstacles.
 - In a route's imagined run, a row that's let past can push out other rows as duplicates, and an overwrite that goes the other way can bring some back. Later obstacles take account of that.
@@ -52,3 +54,7 @@ None.
 - Sets that change equally many filters are compared by their extra rows alone, even if they change different filters.
 - A route that one simple filter stops counts as stopped by simple filters alone. So if its change fails, the reason given is the duplicate.
 - Partial matches have no routes.
+- A rounding applies to every simple filter that reads a column of that name, even if a rename has given the name to other data.
+- A change that only turns `above` into `at_least`, or `below` into `at_most`, counts as moving the bound, so it's rounded. The old bound beside an exception isn't.
+- A unit has to be a number, so the text "10" is refused. A column that only a `filter_any` or an overwrite's condition reads is refused too.
+- A bad pipeline or description is refused before a bad rounding. Of a rounding's bad columns the first is named, and if its unit is bad too, the refusal is about the column.
