@@ -11,6 +11,7 @@ import ./src/engine
 import ./src/names
 import ./src/patterns
 import ./src/plans
+import ./src/rounding { Units }
 import ./src/routes
 import ./src/steps
 import ./src/suggestions
@@ -33,6 +34,7 @@ pub type Overwrite = steps.Overwrite
 pub type Operand = steps.Operand
 pub type Deduplicate = steps.Deduplicate
 pub type Keep = steps.Keep
+pub type Rounding = rounding.Rounding
 pub type Problem = plans.Problem
 
 pub type Answer = answers.Answer
@@ -65,8 +67,14 @@ pub fn run(sources: Tables, pipeline: Pipeline) -> Table fails Problem {
   engine.run(sources, pipeline)
 }
 
-// Explains why the pipeline's output has no row with all of the expected values.
-pub fn explain(sources: Tables, pipeline: Pipeline, expected: Record) -> Answer fails Problem {
+// Explains why the pipeline's output has no row with all of the expected values. A bound that
+// a suggestion moves is rounded to its column's unit in `round_to`, unless that would lose the row.
+pub fn explain(
+  sources: Tables,
+  pipeline: Pipeline,
+  expected: Record,
+  round_to: Rounding = Rounding(),
+) -> Answer fails Problem {
   // A question is refused just if its pipeline is, or if it names a column that the output lacks.
   claim if run(sources, pipeline) succeeds {
     succeeds == every name, _ in expected { run(sources, pipeline).columns.has(name) }
@@ -139,6 +147,7 @@ pub fn explain(sources: Tables, pipeline: Pipeline, expected: Record) -> Answer 
   output = run(sources, pipeline)
   plan = plans.plan(sources, pipeline)
   goal = backward.described(plan, expected)
+  units = Units.new(pipeline, round_to)
   found = output.matching(expected)
   if not found.is_empty() { return :present(found) }
 
@@ -151,7 +160,10 @@ pub fn explain(sources: Tables, pipeline: Pipeline, expected: Record) -> Answer 
   proof blame.none_is_unexplained(losses, plan, goal, 0)
   if not losses.is_empty() {
     question = suggestions.Question { sources, pipeline, expected, output }
-    return :lost(Report { losses, suggestions: suggestions.suggest(question, plan, whole, losses) })
+    return :lost(Report {
+      losses,
+      suggestions: suggestions.suggest(question, plan, whole, losses, units),
+    })
   }
 
   partial = backward.partial_trail(plan, goal)

@@ -14,6 +14,8 @@ pub type Problem =
   | unknown_column(step: Size, column: Text)
   | repeated_column(step: Size, column: Text)
   | not_in_output(Text)  // The description names this column.
+  | not_filtered(Text)   // The rounding names this column, and no simple filter reads it.
+  | bad_unit(Text)       // The rounding's unit for this column isn't a power of ten.
 
 pub Problem is Shown {
   fn text(self) -> Text {
@@ -22,6 +24,8 @@ pub Problem is Shown {
       :unknown_column(step, name) => "steps[{step}] has no column {json.quote(name)} to read"
       :repeated_column(step, name) => "steps[{step}] makes a second column {json.quote(name)}"
       :not_in_output(name) => "the output has no column {json.quote(name)}"
+      :not_filtered(name) => "can't round {json.quote(name)}: no simple filter reads it"
+      :bad_unit(name) => "can't round {json.quote(name)}: its unit isn't a power of ten"
     }
   }
 }

@@ -6,6 +6,7 @@ import ./blame { Loss }
 import ./engine
 import ./loosening { Changes }
 import ./plans { Plan, Tables }
+import ./rounding { Units }
 import ./steps { Pipeline, Step }
 import ./sweep
 import ./tables { Table }
@@ -31,7 +32,13 @@ pub data Question {
 }
 
 // Returns at most one suggestion for each blamed filter, with the fewest other rows first.
-pub fn suggest(question: Question, plan: Plan, trail: Trail, losses: [Loss]) -> List<Suggestion> {
+pub fn suggest(
+  question: Question,
+  plan: Plan,
+  trail: Trail,
+  losses: [Loss],
+  units: Units,
+) -> List<Suggestion> {
   claim every suggestion in result { is_confirmed(question, suggestion) }
   claim every suggestion in result { loosens_blamed_filter(question.pipeline, losses, suggestion) }
   claim are_ranked(result)
@@ -57,10 +64,7 @@ pub fn suggest(question: Question, plan: Plan, trail: Trail, losses: [Loss]) -> 
     if rejected.is_empty() { continue }
     changes = Changes.new(condition, rejected)
     best = sweep.smallest_change(plan, trail, at, changes) else continue
-    found.push(
-      rerun(question, at, changes.replacement(best))
-        else panic("a change that works in the sweep works in a rerun")
-    )
+    found.push(offer(question, at, changes.replacement(best), units))
   }
 
   found.sorted_by(suggestion => suggestion.other_rows)
@@ -91,6 +95,15 @@ pub fn Suggestion.applied_to(self, take pipeline: Pipeline) -> Pipeline {
 
   pipeline.steps[@step] = @replacement
   pipeline
+}
+
+// A rounded bound can admit a duplicate that replaces the row. The change is then left unrounded.
+fn offer(question: Question, step: Size, take smallest: Step, units: Units) -> Suggestion {
+  if units.round(smallest) is some(rounded) and rerun(question, step, rounded) is some(suggestion) {
+    return suggestion
+  }
+
+  rerun(question, step, smallest) else panic("a change that works in the sweep works in a rerun")
 }
 
 // Returns none if the change doesn't produce the expected row.

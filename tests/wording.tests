@@ -98,6 +98,8 @@ test "a refusal names what's wrong" {
   expect "{Problem.unknown_column(2, "a")}" == `steps[2] has no column "a" to read`
   expect "{Problem.repeated_column(2, "a")}" == `steps[2] makes a second column "a"`
   expect "{Problem.not_in_output("a")}" == `the output has no column "a"`
+  expect "{Problem.not_filtered("a")}" == `can't round "a": no simple filter reads it`
+  expect "{Problem.bad_unit("a")}" == `can't round "a": its unit isn't a power of ten`
   expect "{TableProblem.repeated_column("a")}" == `two columns are named "a"`
   expect "{TableProblem.unknown_column("a")}" == `there's no column "a"`
   expect "{TableProblem.wrong_width(2)}" == "rows[2] doesn't have one value for each column"
