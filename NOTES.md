@@ -58,3 +58,4 @@
 - A change that only turns `above` into `at_least`, or `below` into `at_most`, counts as moving the bound, so it's rounded. The old bound beside an exception isn't.
 - A unit has to be a number, so the text "10" is refused. A column that only a `filter_any` or an overwrite's condition reads is refused too.
 - A bad pipeline or description is refused before a bad rounding. Of a rounding's bad columns the first is named, and if its unit is bad too, the refusal is about the column.
+- If a set's rounded bounds together lose the row, they're rounded one at a time in step order, and any that would lose it is left unrounded.

@@ -176,13 +176,18 @@ pub fn explain(
 }
 
 // Gives the same answer as `explain`. A lost one also has everything in each lost row's way, and if
-// there's no suggestion, a set of changes that gets the row through, or why there's none.
-pub fn explain_in_full(sources: Tables, pipeline: Pipeline, expected: Record) -> Answer
-    fails Problem {
+// there's no suggestion, a set of changes that gets the row through, or why there's none. A set's
+// bounds are rounded as a suggestion's are.
+pub fn explain_in_full(
+  sources: Tables,
+  pipeline: Pipeline,
+  expected: Record,
+  round_to: Rounding = Rounding(),
+) -> Answer fails Problem {
   // It refuses the same questions, and only adds to a lost answer.
-  claim succeeds == (explain(sources, pipeline, expected) succeeds)
+  claim succeeds == (explain(sources, pipeline, expected, round_to) succeeds)
   claim if succeeds {
-    answers.is_fuller(result, explain(sources, pipeline, expected))
+    answers.is_fuller(result, explain(sources, pipeline, expected, round_to))
   }
 
   // There's a set only if there's no suggestion, and a reason just if there's neither.
@@ -213,7 +218,7 @@ pub fn explain_in_full(sources: Tables, pipeline: Pipeline, expected: Record) ->
       }
   }
 
-  var answer = explain(sources, pipeline, expected)
+  var answer = explain(sources, pipeline, expected, round_to)
   if edit answer is :lost(report) {
     plan = plans.plan(sources, pipeline)
     goal = backward.described(plan, expected)
@@ -221,7 +226,8 @@ pub fn explain_in_full(sources: Tables, pipeline: Pipeline, expected: Record) ->
     if report.suggestions.is_empty() {
       output = run(sources, pipeline)
       question = suggestions.Question { sources, pipeline, expected, output }
-      report.change_set = change_sets.find(question, plan, goal, found)
+      units = Units.new(pipeline, round_to)
+      report.change_set = change_sets.find(question, plan, goal, found, units)
       if report.change_set is none { report.no_change = change_sets.why_none(pipeline, found) }
     }
 

@@ -5,6 +5,7 @@ import json { Json }
 import ./loosening { Changes }
 import ./patterns { Pattern }
 import ./plans { Plan }
+import ./rounding { Units }
 import ./routes { Route }
 import ./steps { Condition, Pipeline, Step }
 import ./suggestions { Counts, Question }
@@ -51,7 +52,13 @@ fn has_only_filters(pipeline: Pipeline, route: Route) -> Bool {
 }
 
 // The question must have no suggestion, which shows that no change to one filter works.
-pub fn find(question: Question, plan: Plan, goal: Pattern, routes: [Route]) -> ChangeSet? {
+pub fn find(
+  question: Question,
+  plan: Plan,
+  goal: Pattern,
+  routes: [Route],
+  units: Units,
+) -> ChangeSet? {
   claim if result is some(set) { is_confirmed(question, set) }
   claim if result is some(set) { only_loosens(question.pipeline, set.replacements) }
 
@@ -77,10 +84,33 @@ pub fn find(question: Question, plan: Plan, goal: Pattern, routes: [Route]) -> C
     Replacement { step: choice.step, replacement: changes[choice.step].replacement(choice.change) }
   })
 
-  Counts { expected_rows, other_rows, displaced_rows } = suggestions.count_rerun(
-    question,
-    replaced(pipeline, replacements),
-  ) else panic("a set that works in the trial works in a rerun")
+  offer(question, replacements, units)
+}
+
+// Rounded bounds can admit a duplicate that replaces the row. They're then rounded one at a time,
+// in step order, and any that would lose the row is left unrounded.
+fn offer(question: Question, smallest: [Replacement], units: Units) -> ChangeSet {
+  rounded = smallest.map(one => {
+    Replacement { step: one.step, replacement: units.round(one.replacement) else one.replacement }
+  })
+
+  if rerun(question, rounded) is some(whole) { return whole }
+
+  var set = rerun(question, smallest) else panic("a set that works in the trial works in a rerun")
+  for at, one in rounded {
+    if one == smallest[at] { continue }
+    var replacements = copy set.replacements
+    replacements[at] = one
+    if rerun(question, replacements) is some(rounder) { set = rounder }
+  }
+
+  set
+}
+
+// Returns none if the changes don't produce the expected row.
+fn rerun(question: Question, replacements: [Replacement]) -> ChangeSet? {
+  Counts { expected_rows, other_rows, displaced_rows } =
+    try suggestions.count_rerun(question, replaced(question.pipeline, replacements))
   ChangeSet { replacements, expected_rows, other_rows, displaced_rows }
 }
 

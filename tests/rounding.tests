@@ -147,3 +147,55 @@ test "the JSON and the words have the rounded bound" {
     "  a rerun produces the row, and admits 3 other rows",
   ]
 }
+
+fn ask_in_full(steps: [Step], expected: Record, rounding: Str) -> Answer {
+  whynot.explain_in_full(tables(), customers(steps), expected, json.decode<Rounding>(rounding))
+}
+
+// The set's replacements, and then its expected, other and displaced rows.
+fn set_for_gus(steps: [Step], rounding: Str) -> (List<Step>, Size, Size, Size) {
+  set = report_of(ask_in_full(steps, named("Gus"), rounding)).change_set else panic("one works")
+  replacements = set.replacements.map(one => one.replacement)
+  (replacements, set.expected_rows, set.other_rows, set.displaced_rows)
+}
+
+test "asking in full rounds the suggestions, and refuses a bad rounding" {
+  steps = [spend_from("100")]
+  expect report_of(ask_in_full(steps, named("Bo"), `{"spend": 10}`)).suggestions
+    == report_of(ask(steps, named("Bo"), `{"spend": 10}`)).suggestions
+  expect ask_in_full(steps, named("Ann"), `{"spend": 25}`) fails Problem.bad_unit("spend")
+  expect ask_in_full(steps, named("Ann"), `{"age": 10}`) fails Problem.not_filtered("age")
+}
+
+test "a set's bounds are rounded on just the columns that have a unit" {
+  steps = [spend_from("100"), at_most("age", 60)]
+  expect set_for_gus(steps, `{}`) == ([spend_from("95.5"), at_most("age", 63)], 1, 0, 0)
+  expect set_for_gus(steps, `{"spend": 10, "age": 10}`)
+    == ([spend_from("90"), at_most("age", 70)], 1, 1, 0)
+  expect set_for_gus(steps, `{"age": 10}`) == ([spend_from("95.5"), at_most("age", 70)], 1, 1, 0)
+}
+
+test "a rounded set is applied and described as usual, and the route stays as it was" {
+  steps = [spend_from("100"), at_most("age", 60)]
+  answer = ask_in_full(steps, named("Gus"), each(`{"spend": 10, "age": 10}`, `{"age": 10}`))
+  expect answer.describe(customers(steps))
+    .ends_with("  steps[1] to filter age <= 70\n  a rerun produces the row, and admits 1 other row")
+  report = report_of(answer)
+  expect report.routes == report_of(ask_in_full(steps, named("Gus"), `{}`)).routes
+  set = report.change_set else panic("one works")
+  expect whynot.run(tables(), set.applied_to(customers(steps))).records().map(row => row["name"])
+    == [:text("Ann"), :text("Di"), :text("Gus")]
+}
+
+test "a set keeps unrounded just the bounds that would lose the row" {
+  // Hal replaces Gus if both of the bounds that stop him are rounded, so only the first one is.
+  (spend, age, last) = (spend_from("100"), at_most("age", 60), deduplicate("town", :last))
+  both = `{"spend": 100, "age": 10}`
+  expect set_for_gus([spend, age, last], both) == ([spend_from("0"), at_most("age", 63)], 1, 1, 1)
+  expect set_for_gus([age, spend, last], both)
+    == ([at_most("age", 70), spend_from("95.5")], 1, 1, 1)
+
+  // Here only the bound on spend stops Hal in time, and the later one is still rounded.
+  expect set_for_gus([spend, last, age], both)
+    == ([spend_from("95.5"), at_most("age", 70)], 1, 1, 1)
+}
