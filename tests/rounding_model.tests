@@ -1,0 +1,120 @@
+// Rounds the answers to random questions by a slow model. Other tests check the unrounded answers.
+
+import random { Rng }
+import whynot {
+  Answer, ChangeSet, Condition, Pipeline, Replacement, Rounding, Step, Suggestion, Test, Value,
+}
+import ./model { is_described, without }
+import ./questions { Question }
+
+// The numbers that are drawn have at most two places, so the model counts in hundredths.
+fn of_hundredths(count: Int) -> Value { whynot.number("{count}e-2") else panic("it's a number") }
+
+fn hundredths(value: Value) -> Int? {
+  :number(exact) = value else return none
+  ((try exact.float()) * 100.0).round().to_int()
+}
+
+// Gives most of the filtered columns a unit from 0.01 to 100.
+fn some_rounding(edit rng: Rng, pipeline: Pipeline) -> Rounding {
+  var rounding = Rounding()
+  for step in pipeline.steps {
+    if step is :filter(condition) and rng.below(5) > 0 {
+      rounding[condition.column] = of_hundredths([1, 10, 100, 1000, 1000, 10_000][rng.below(6)])
+    }
+  }
+
+  rounding
+}
+
+// Walks from the bound to the first multiple of the unit.
+fn walked(bound: Value, unit: Int, stride: Int) -> Value {
+  var count = hundredths(bound) else return bound
+  while count % unit != 0 { count += stride }
+  of_hundredths(count)
+}
+
+fn rounded(step: Step, rounding: Rounding) -> Step {
+  :filter(condition) = step else return step
+  unit = hundredths(rounding.get(condition.column) else return step) else panic("it's a number")
+  test: Test = match condition.test {
+    :at_least(bound) => :at_least(walked(bound, unit, -1))
+    :at_most(bound) => :at_most(walked(bound, unit, 1))
+    other => other
+  }
+
+  :filter(Condition { ..condition, test })
+}
+
+fn counted(asked: Question, replacements: [Replacement]) -> ChangeSet {
+  var changed = copy asked.pipeline
+  for one in replacements { changed.steps[one.step] = one.replacement }
+  before = model.output(asked.sources, asked.pipeline)
+  after = model.output(asked.sources, changed)
+  added = without(after, before)
+  ChangeSet {
+    replacements,
+    expected_rows: added.count(row => is_described(row, asked.expected)),
+    other_rows: added.count(row => not is_described(row, asked.expected)),
+    displaced_rows: without(before, after).size,
+  }
+}
+
+// Rounds all of the bounds, or if that loses the row, each in turn that doesn't.
+fn rounded_set(asked: Question, smallest: [Replacement], rounding: Rounding) -> ChangeSet {
+  all = smallest.map(one => Replacement { ..one, replacement: rounded(one.replacement, rounding) })
+  if counted(asked, all).expected_rows > 0 { return counted(asked, all) }
+  var kept = copy smallest
+  for at in 0..kept.size {
+    kept[at] = all[at]
+    if counted(asked, kept).expected_rows == 0 { kept[at] = smallest[at] }
+  }
+
+  counted(asked, kept)
+}
+
+fn rounded_answer(asked: Question, take answer: Answer, rounding: Rounding) -> Answer {
+  if edit answer is :lost(report) {
+    for edit one in report.suggestions {
+      alone = Replacement { step: one.step, replacement: one.replacement }
+      ChangeSet { replacements, expected_rows, other_rows, displaced_rows } =
+        rounded_set(asked, [alone], rounding)
+      replacement = replacements[0].replacement
+      one = Suggestion { step: one.step, replacement, expected_rows, other_rows, displaced_rows }
+    }
+
+    report.suggestions.sort_by(one => (one.other_rows, one.step))
+    report.change_set = report.change_set.map(set => rounded_set(asked, set.replacements, rounding))
+  }
+
+  answer
+}
+
+fn check(edit rng: Rng, asked: Question) {
+  Question { sources, pipeline, expected } = asked
+  rounding = some_rounding(edit rng, pipeline)
+  expect whynot.explain(sources, pipeline, expected, rounding)
+    == rounded_answer(asked, whynot.explain(sources, pipeline, expected), rounding)
+  expect whynot.explain_in_full(sources, pipeline, expected, rounding)
+    == rounded_answer(asked, whynot.explain_in_full(sources, pipeline, expected), rounding)
+}
+
+test "a rounding changes just the moved bounds, their counts and the suggestions' order" (
+  seed: u64,
+) {
+  var rng = random.new(seed)
+  for _ in 0..5 {
+    for asked in [questions.question(edit rng), questions.with_obstacles(edit rng)] {
+      check(edit rng, asked)
+    }
+  }
+}
+
+test "rounded changes are right when the rows that they admit displace each other" (seed: u64) {
+  var rng = random.new(seed)
+  for _ in 0..4 {
+    for asked in [questions.with_duplicates(edit rng), questions.with_many_sets(edit rng)] {
+      check(edit rng, asked)
+    }
+  }
+}
