@@ -75,9 +75,12 @@ pub fn explain(
   expected: Record,
   round_to: Rounding = Rounding(),
 ) -> Answer fails Problem {
-  // A question is refused just if its pipeline is, or if it names a column that the output lacks.
+  // A question is refused just if its pipeline is, if it names a column that the output lacks, or
+  // if its rounding has a bad unit or a column that no simple filter reads.
   claim if run(sources, pipeline) succeeds {
-    succeeds == every name, _ in expected { run(sources, pipeline).columns.has(name) }
+    succeeds
+      == (rounding.is_valid(pipeline, round_to)
+        and every name, _ in expected { run(sources, pipeline).columns.has(name) })
   } else {
     fails
   }

@@ -90,6 +90,12 @@ pub fn find(
 // Rounded bounds can admit a duplicate that replaces the row. They're then rounded one at a time,
 // in step order, and any that would lose the row is left unrounded.
 fn offer(question: Question, smallest: [Replacement], units: Units) -> ChangeSet {
+  claim is_confirmed(question, result)
+  claim result.replacements.size == smallest.size and every at, one in result.replacements {
+    one.step == smallest[at].step
+      and rounding.passes_as_much(one.replacement, smallest[at].replacement)
+  }
+
   rounded = smallest.map(one => {
     Replacement { step: one.step, replacement: units.round(one.replacement) else one.replacement }
   })

@@ -18,6 +18,16 @@ pub fn Power.of(value: Value) -> Power? {
 
 // Returns the nearest multiple of this power in that direction, which may be the number itself.
 pub fn Power.round(self, number: Unbounded, direction: Direction) -> Unbounded {
+  claim if direction == :down { result.compare(number) <= 0 } else { result.compare(number) >= 0 }
+
+  // The digits go through text, which the prover can't follow, so the direction is checked here.
+  rounded = @multiple_near(number, direction)
+  wrong_way = if direction == :down { 1 } else { -1 }
+  if rounded.compare(number) == wrong_way { panic("a number is rounded in the direction asked") }
+  rounded
+}
+
+fn Power.multiple_near(self, number: Unbounded, direction: Direction) -> Unbounded {
   (digits, exponent) = split(number)
   if digits.is_empty() or exponent >= @exponent { return number }
 

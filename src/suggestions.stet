@@ -98,7 +98,10 @@ pub fn Suggestion.applied_to(self, take pipeline: Pipeline) -> Pipeline {
 }
 
 // A rounded bound can admit a duplicate that replaces the row. The change is then left unrounded.
-fn offer(question: Question, step: Size, take smallest: Step, units: Units) -> Suggestion {
+fn offer(question: Question, step: Size, smallest: Step, units: Units) -> Suggestion {
+  claim is_confirmed(question, result)
+  claim result.step == step and rounding.passes_as_much(result.replacement, smallest)
+
   if units.round(smallest) is some(rounded) and rerun(question, step, rounded) is some(suggestion) {
     return suggestion
   }
