@@ -3,8 +3,8 @@
 
 import unix
 import whynot {
-  Condition, Deduplicate, Join, Keep, Pipeline, Record, Report, Step, Table, Tables, Test, Value,
-  int,
+  Condition, Deduplicate, Join, Keep, Pipeline, Record, Report, Rounding, Step, Table, Tables, Test,
+  Value, int,
 }
 
 // Each customer has three orders. Two neighbors share a home, and the second has the higher score.
@@ -47,10 +47,12 @@ fn ask(
   column: Str,
   value: Int,
   seconds: Int = 30,
+  rounding: Rounding = Rounding(),
 ) -> Report {
   expected: Record = Map.of_pairs([(column, int(value))])
   started = cpu_ms()
-  answer = whynot.explain_in_full(sources, Pipeline { from: "customers", steps }, expected)
+  answer =
+    whynot.explain_in_full(sources, Pipeline { from: "customers", steps }, expected, rounding)
   ms = cpu_ms() - started
   Console.print("{what} took {ms} ms")
   if ms > sources["customers"].rows.size * seconds / 100 { fail TooSlow { what } }
@@ -113,6 +115,13 @@ fn sets_that_share_a_change(sources: Tables, size: Size) -> Bool {
   offers(report, [any_region(), at_least("score", size - 4)], (3, 3, 0))
 }
 
+fn a_rounded_set(sources: Tables, size: Size) -> Bool {
+  steps = [not_region_1(), at_least("score", size - 2), join_orders("id", "customer")]
+  by_1000: Rounding = Map.of_pairs([("score", int(1000))])
+  report = ask("a rounded set", sources, steps, "region", 1, rounding: by_1000)
+  offers(report, [any_region(), at_least("score", size - 1000)], (600, 2394, 0))
+}
+
 // Every route has an exception of its own, and they tie until the last filter.
 fn sets_that_tie(sources: Tables, size: Size) -> Bool {
   blocked = List.filled_by(size / 5, at => int(5 * at + 1))
@@ -156,6 +165,7 @@ fn main() -> u8 {
     one_loss_with_many_routes(sources, size),
     many_rivals_for_one_key(sources, size),
     sets_that_share_a_change(sources, size),
+    a_rounded_set(sources, size),
     sets_that_tie(sources, size),
     sets_that_all_fail(sources, size),
     a_small_set_is_cheap_to_find(sources, size),

@@ -1,8 +1,9 @@
 // Asks about a large export, in the ways that would be slow if any part took quadratic time. An
-// argument sets the number of orders.
+// argument sets the number of orders, which is a multiple of 10,000.
 
 import whynot {
-  Answer, Condition, Deduplicate, Join, Overwrite, Pipeline, Record, Table, Tables, Value, int,
+  Answer, Condition, Deduplicate, Join, Overwrite, Pipeline, Record, Rounding, Table, Tables, Value,
+  int,
 }
 
 fn shop(orders: Size) -> Tables {
@@ -42,9 +43,14 @@ fn last_orders(orders: Size) -> Pipeline {
   }
 }
 
-fn ask(sources: Tables, pipeline: Pipeline, expected: [(Text, Value)]) -> Answer {
+fn ask(
+  sources: Tables,
+  pipeline: Pipeline,
+  expected: [(Text, Value)],
+  rounding: Rounding = Rounding(),
+) -> Answer {
   started = Clock.monotonic()
-  answer = whynot.explain(sources, pipeline, Map.of_pairs(copy expected))
+  answer = whynot.explain(sources, pipeline, Map.of_pairs(copy expected), rounding)
   Console.print("{expected} took {(Clock.monotonic() - started).ms()} ms")
   answer
 }
@@ -60,6 +66,7 @@ fn main() -> u8 {
   by_list.steps[0] = :filter(Condition { column: "order", test: :one_of(listed) })
   cancelled = ("status", Value.text("cancelled"))
   in_north = ("region", Value.text("North"))
+  by_1000: Rounding = Map.of_pairs([("total", int(1000))])
 
   results = [
     ask(sources, pipeline, [in_north]) is :present(rows) and rows.size == orders / 20,
@@ -73,6 +80,9 @@ fn main() -> u8 {
     ask(sources, keeping_first, [cancelled, in_north]) is :lost(one_works)
       and one_works.suggestions is [only]
       and (only.expected_rows, only.other_rows, only.displaced_rows) == (1, 1, 2),
+    ask(sources, keeping_first, [cancelled, in_north], by_1000) is :lost(rounded)
+      and rounded.suggestions is [wider]
+      and (wider.expected_rows, wider.other_rows, wider.displaced_rows) == (500, 500, 1000),
   ]
   if results.has(false) { Log.line("wrong answers: {results}") }
   if results.has(false) { 1 } else { 0 }
