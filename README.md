@@ -1,5 +1,5 @@
 # whynot
-Explains why an expected record isn't in a transformation's output. Give it the source tables, the steps as data, and some of the values that the row should have. It names the filter, join or overwrite that stopped each possible source, and the smallest change to a simple filter that would let the row through. Asked in full, it also lists everything else in the row's way, and can change several filters at once.
+Explains why an expected record isn't in a transformation's output. Give it the source tables, the steps as data, and some of the values that the row should have. It names the filter, join or overwrite that stopped each possible source, and the smallest change to a simple filter that would let the row through. Asked in full, it also lists everything else in the row's way, and can change several filters at once. A suggested bound can be rounded.
 
 Add it to your program with `stet add PATH/TO/whynot my/whynot`, and then:
 
@@ -100,6 +100,37 @@ Asking in full costs the ordinary question and a few more runs. With 100,000 cus
 - Joins after a loss. Each lost row is paired with all of its partners, even if few of them fit the description. So a filter that guards a many-to-many join can cost as much as a run without it: 6,000 lost rows with 6,000 partners each took 7 seconds.
 - Many sets that fail or tie. The smallest are tried first, and going from one set to the next costs as much as the rows that they treat differently. That's little if they differ in one filter, but can be a rerun for each if they differ in several: 5,000 failing sets that each moved two bounds took 4 seconds, with 10,000 records.
 
+## Rounding
+A change moves a bound to the missing row's own value, such as 83.17. For a rounder one, give `explain` or `explain_in_full` a `Rounding` as its last argument, `round_to`. It has a unit for each of some columns, by the names that their filters read. A unit is a power of ten, such as `number("0.1")`, `int(1)` or `int(100)`.
+
+```stet
+  people = "name,spend\nAnn,250\nBo,83.17\nCy,81\n"
+  sources["customers"] = Table.from_csv(people, numbers: ["spend"])
+  pipeline = Pipeline {
+    from: "customers",
+    steps: [:filter(Condition { column: "spend", test: :at_least(int(100)) })],
+  }
+
+  bo: whynot.Record = Map.of_pairs([("name", :text("Bo"))])
+  answer = whynot.explain(sources, pipeline, bo, round_to: Map.of_pairs([("spend", int(10))]))
+  Console.print(answer.describe(pipeline))
+```
+```
+Missing from the output.
+Lost at steps[0], filter spend >= 100:
+  customers[1] {"name":"Bo","spend":83.17}
+    doesn't pass
+Change steps[0] to filter spend >= 80:
+  a rerun produces the row, and admits 1 other row
+```
+The suggestions or the set are chosen as usual. Then each number bound that they move on one of those columns is rounded to a multiple of its unit, down for a lower bound and up for an upper one. The counts are for the rounded change, and they order the suggestions. Text bounds, lists, exceptions, other filters, losses and routes stay as they are.
+
+**A bound is left unrounded if rounding it would lose the row.** That happens when the looser filter admits a duplicate that replaces it. If a set's rounded bounds do that together, they're rounded one at a time in step order, and each rounding is kept if the row is still produced.
+
+A question fails with `:bad_unit(column)` if a unit isn't a power of ten, and with `:not_filtered(column)` if no simple filter reads the column, even when the row is present.
+
+The rounded change is the one that's rerun, so a coarse unit that admits many rows costs as much as that larger pipeline does. If it loses the row, there's one more rerun, and for a set one more for each bound to round.
+
 ## Tables and steps
 A `Table` comes from `Table.from_csv`, `from_json`, `of_records` or `new`. A value is `:null`, `:bool(b)`, `:text(s)` or an exact number, from `int(7)` or `number("19.99")`. Write dates as ISO text. A `Pipeline` is written in Stet as above, or read by `Pipeline.from_json`, with steps like these:
 
@@ -125,7 +156,7 @@ These hold for every call that returns, and are about the rows that this package
 
 **Presence and refusals**
 - The answer is `:present` exactly when the output has a row with all of the expected values. It lists all of those rows, in order, and no others.
-- A question is refused exactly when it names a table or column that isn't there, or a step makes two columns of one name. Which `Problem` it gets is only tested.
+- A question is refused exactly when it names a table or column that isn't there, a step makes two columns of one name, or its rounding has a bad unit or a column that no simple filter reads. Which units are powers of ten, and which `Problem` it gets, are only tested.
 
 **Losses**
 - A blamed step really receives the row or joined record, with the values and sources that are reported.
@@ -146,8 +177,14 @@ These hold for every call that returns, and are about the rows that this package
 - A set only replaces simple filters, each with a filter on the same column that passes every value that the old one did.
 - The reason is `:lost_as_duplicate` exactly when one of the listed routes has only simple filters as obstacles. The routes themselves are only tested.
 
+**Rounding**
+- All of the above holds with a rounding too.
+- It changes no answer but a lost one, and none of that one's losses or routes.
+
 ## What's checked on every call
 The pipeline that a suggestion or a set makes produces the expected row, and its three counts are the real difference between the outputs. That's because each is rerun before it's offered, and it's proved that none skips the rerun or is miscounted.
+
+A rounded filter passes every value that the unrounded change would. Each rounded number is checked to have moved the right way, and the rest is proved from that. So the proofs above that a filter passes all that it did rest on that check too, when its bound is rounded.
 
 Indexes are also checked as the code runs, so a bug there would panic. It isn't proved that the package never panics.
 
@@ -160,5 +197,6 @@ Random questions are compared with a slow, plain model in tests/, which calls no
 - That a filter gets a suggestion whenever letting one of its lost candidates past would work, that it's the smallest such change, and how ties are settled. No other changes are tried.
 - That each route's obstacles are real and complete, and that the routes are all there and in order. The model makes every imagined run from the start.
 - That a set is offered whenever a route's would work, that it's the smallest, and that its replacements are a suggestion's and in step order. When none works, that it's a duplicate that loses the row.
+- That a rounding keeps the choice of changes, rounds just the bounds that it should, and takes each to the next multiple, less than one unit away.
 
 Reading tables, the `Problem` for each bad name, and the wording are tested by examples. test/large.stet asks about 200,000 records, test/costs.stet limits the time and memory of questions about many-to-many joins and large groups of duplicates, and test/wide.stet does that for many overwritten columns. test/in_full.stet times questions with many routes and many sets.
