@@ -152,7 +152,9 @@ Everything is held in memory. With a million records and six steps, a question t
 - Overwritten columns that really depend on one another can each double the cost, or more. That takes columns that could help with more than one value, as a join's key or a column that's copied to a differently described one can, and that all meet in one later join or overwrite. With 16 cleaned columns in one join's key, one record took 2 seconds and 1 GB. Other columns only add to the cost: cleaning and describing 200 takes 0.2 seconds and 100 MB.
 
 ## What's proved
-These hold for every call that returns, and are about the rows that this package's own steps produce. A *candidate* is a row that would become the expected one if each later step went its way, as src/prospects.stet defines.
+These hold for every call that returns. It isn't proved that a call does return, or how much time and memory it takes. The proofs are about the rows that this package's own steps produce. That each step does what the table above says is only tested, as are an answer's words and JSON.
+
+A *candidate* is a row that would become the expected one if the later steps went its way. That means that no step drops it, each overwrite happens or not as the row needs, and each join gives it one of its real partners or none. So a row isn't a candidate if it needs a value from a record that its key doesn't match. Finding such a broken key is only tested. src/prospects.stet has the exact definition.
 
 **Presence and refusals**
 - The answer is `:present` exactly when the output has a row with all of the expected values. It lists all of those rows, in order, and no others.
@@ -160,9 +162,10 @@ These hold for every call that returns, and are about the rows that this package
 
 **Losses**
 - A blamed step really receives the row or joined record, with the values and sources that are reported.
-- In a `:lost` answer, each reported row is a candidate, and the blamed step makes no candidate from it. Every row that a step stops in that way is reported.
-- Unless the row is present, every candidate, such as a record of the first table, is followed to a loss that has its sources. So the answer is `:partial_matches` or `:no_source` only if no step receives a candidate. The partial matches and the searches are only tested.
-- A joined table's record is in a `:lost` answer by itself only if the join makes no candidate from it. Choosing which of those records to report is only tested.
+- A `:lost` answer reports just the rows that are candidates before a step and not after it, and blames that step. The `reason` that it gives is only tested.
+- It may also report a joined table's record by itself, but only if the join makes no candidate from it. Choosing which of those records to report is only tested.
+- Unless the expected row is present, every candidate is followed to a loss that names its source records.
+- The answer is `:partial_matches` or `:no_source` only if no row is a candidate. Which of the two it is, and its partial matches or searches, are only tested.
 
 **Overwrites**
 - A `:no_source` answer lists every overwrite that writes a fixed value other than the described one to a described column, or to one that's later renamed or copied to it, and no others. Each is at the step and writes the value that's reported. They come by step and then by column name, once each.
@@ -170,23 +173,24 @@ These hold for every call that returns, and are about the rows that this package
 **Suggestions**
 - Each one replaces a blamed simple filter with a filter on the same column, which passes every value that the old one did.
 - No filter has two, and those with the fewest other rows come first.
+- That one is offered whenever it should be, and that it's the smallest change, are only tested. The same goes for a set.
 
 **Asking in full**
-- It refuses exactly the questions that `explain` does. Its answer is the same, except that a lost one gains routes, and may gain a set or a reason. That a refusal has the same `Problem` is only tested.
-- There's a set only if there's no suggestion, and a reason exactly when there's neither.
+- It refuses exactly the questions that `explain` does. Its answer is the same, except that a lost one gains routes, and may gain a set or `no_change`. That a refusal has the same `Problem` is only tested.
+- There's a set only if there's no suggestion, and `no_change` is given exactly when there's neither.
 - A set only replaces simple filters, each with a filter on the same column that passes every value that the old one did.
-- The reason is `:lost_as_duplicate` exactly when one of the listed routes has only simple filters as obstacles. The routes themselves are only tested.
+- If `no_change` is given, it's `:lost_as_duplicate` exactly when one of the listed routes has only simple filters as obstacles. The routes themselves are only tested.
 
 **Rounding**
-- All of the above holds with a rounding too.
-- It changes no answer but a lost one, and none of that one's losses or routes.
+- All of the above holds with a rounding too. For a rounded filter, passing every value that the old one did rests on a check, which is described below.
+- A rounding that isn't refused only affects a lost answer, and leaves its losses and routes as they are.
 
 ## What's checked on every call
 The pipeline that a suggestion or a set makes produces the expected row, and its three counts are the real difference between the outputs. That's because each is rerun before it's offered, and it's proved that none skips the rerun or is miscounted.
 
-A rounded filter passes every value that the unrounded change would. Each rounded number is checked to have moved the right way, and the rest is proved from that. So the proofs above that a filter passes all that it did rest on that check too, when its bound is rounded.
+A rounded filter passes every value that the unrounded change would. Each rounded number is checked to have moved the right way, and the rest is proved from that.
 
-Indexes are also checked as the code runs, so a bug there would panic. It isn't proved that the package never panics.
+Indexes are also checked as the code runs. A bug that one of these checks catches can make the call panic. It isn't proved that the package never panics.
 
 ## What's only tested
 Random questions are compared with a slow, plain model in tests/, which calls none of the package's functions. They include self-joins, empty keys and every kind of value. That covers:
