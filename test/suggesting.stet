@@ -1,27 +1,27 @@
 // Checks that finding a suggestion costs about as much as the changed pipeline, or a run without
 // the filter, when joins and duplicate removals follow it.
 
-import whynot { Pipeline, Record, Report, Step, Tables, int }
+import json
+import random { Rng }
+import whynot { Condition, Keep, Overwrite, Pipeline, Record, Report, Step, Tables, int }
 import ./measuring { cpu_ms, is_within, peak_mb }
-import ./writing { at_least, deduplicate, join, numbers }
-
-data Question { sources: Tables, steps: List<Step>, expected: Record }
+import ./writing { at_least, deduplicate, filter, join, numbers }
 
 data TooCostly {}
 
 // The filter is the first step.
-fn ask(what: Str, question: Question) -> Report {
-  pipeline = Pipeline { from: "customers", steps: question.steps }
+fn ask(sources: Tables, steps: [Step], expected: Str) -> Report {
+  pipeline = Pipeline { from: "customers", steps }
   started = cpu_ms()
-  answer = whynot.explain(question.sources, pipeline, question.expected)
+  answer = whynot.explain(sources, pipeline, json.decode<Record>(expected))
   answered = cpu_ms()
   :lost(report) = answer else panic("the row should be lost")
 
-  _ = whynot.run(question.sources, pipeline)
-  _ = whynot.run(question.sources, Pipeline { ..pipeline, steps: pipeline.steps[1..] })
-  if report.suggestions is [only] { _ = whynot.run(question.sources, only.applied_to(pipeline)) }
-
-  if not is_within(what, answered - started, 20 * (cpu_ms() - answered) + 100, "ms") {
+  _ = whynot.run(sources, pipeline)
+  _ = whynot.run(sources, Pipeline { from: "customers", steps: steps[1..] })
+  for found in report.suggestions { _ = whynot.run(sources, found.applied_to(copy pipeline)) }
+  limit = 20 * (cpu_ms() - answered) + 100
+  if not is_within("{expected} in {json.encode(pipeline)}", answered - started, limit, "ms") {
     fail TooCostly {}
   }
 
@@ -31,7 +31,7 @@ fn ask(what: Str, question: Question) -> Report {
 const histories: List<Text> = ["orders", "visits", "emails", "payments"]
 
 // Exports each customer's latest record in each table.
-fn latest_records(each: Size) -> Question {
+fn a_change_that_works_is_cheap(each: Size) -> Bool {
   var sources = Tables(), steps: List<Step> = [at_least("spend", 100)]
   sources["customers"] = numbers(["id", "spend"], 2, id => [id, if id == 0 { 250 } else { 80 }])
   for name in histories {
@@ -39,13 +39,9 @@ fn latest_records(each: Size) -> Question {
     steps.append([join(name, "id", "customer"), deduplicate("id", :last)])
   }
 
-  Question { sources, steps, expected: Map.of_pairs([("id", int(1))]) }
-}
-
-fn a_change_that_works_is_cheap(each: Size) -> Bool {
-  what = "the latest of {each} records"
-  report = ask(what, latest_records(each))
-  is_within(what, peak_mb(), 100, "MB")
+  before = peak_mb()
+  report = ask(sources, steps, `{"id": 1}`)
+  is_within("the latest of {each} records", peak_mb() - before, 100, "MB")
     and report.losses.map(loss => loss.step) == [0]
     and report.suggestions is [only]
     and only.replacement == at_least("spend", 80)
@@ -72,10 +68,126 @@ fn changes_that_fail_are_cheap(size: Size) -> Bool {
     join("offers", "region", "region"),
     at_least("age", size - 10),
   ]
-  question = Question { sources: shop(size), steps, expected: Map.of_pairs([("plan", int(0))]) }
-  report = ask("{size} customers", question)
+  report = ask(shop(size), steps, `{"plan": 0}`)
   report.losses.map(loss => loss.step) == List.filled(size - 10, Size(0))
     and report.suggestions.is_empty()
+}
+
+// Adds tables that have one record for a customer or an offer, and some that have many.
+fn with_details(take sources: Tables, size: Size) -> Tables {
+  sources["offers"] = numbers(["offer", "region", "kind"], size, at => [at, at % 4, at % 3])
+  sources["prices"] = numbers(["offer", "price"], size, offer => [offer, offer % 100])
+  sources["accounts"] = numbers(["id", "team"], size, id => [id, id / 4 % 2])
+  sources["opted_out"] = numbers(["id"], size - 10, id => [id])
+  for name in histories {
+    sources[name] = numbers(["region", "{name}_no"], 4 * 30, at => [at % 4, at / 4])
+    sources["{name}_notes"] = numbers(["no", "{name}_note"], 30, no => [no, no])
+  }
+
+  sources
+}
+
+fn one<T: Copy + Owned>(edit rng: Rng, choices: [T]) -> T { choices[rng.below(choices.size)] }
+
+// Steps that only look at the customer, most of which stop every candidate or nearly so.
+fn about_customers(size: Size) -> List<List<Step>> {
+  young = Condition { column: "age", test: :below(int(size - 10)) }
+  [
+    [at_least("age", size - 10)],
+    [filter("age", :below(int(5)))],
+    [join("opted_out", "id", "id", :anti)],
+    [join("accounts", "id", "id"), at_least("team", 2)],
+    [:overwrite(Overwrite { column: "plan", to: :value(int(2)), when: young })],
+    [deduplicate("id", :first)],
+    [deduplicate("id", :last)],
+  ]
+}
+
+fn about_offers(size: Size) -> List<List<Step>> {
+  old_or_rare = [
+    Condition { column: "age", test: :at_least(int(size - 10)) },
+    Condition { column: "offer", test: :below(int(0)) },
+  ]
+  [
+    [filter("offer", :below(int(9)))],
+    [at_least("offer", size / 2)],
+    [at_least("kind", 3)],
+    [:filter_any(old_or_rare)],
+    [deduplicate("kind", :first)],
+    [deduplicate("kind", :last)],
+  ]
+}
+
+// Only the removal of duplicates keeps the offers' join small. If it keeps the first row, each
+// change to a bound gives the region to a different customer.
+fn with_offers(edit rng: Rng, size: Size) -> List<Step> {
+  keep = one(edit rng, Keep.all)
+  var choices = about_customers(size) + about_offers(size)
+  if keep == :last {
+    choices.push([join("prices", "offer", "offer"), at_least("price", 100)])
+    choices.push([deduplicate("offer", one(edit rng, Keep.all))])
+  }
+
+  rng.shuffle(edit choices)
+  [deduplicate("region", keep), join("offers", "region", "region")]
+    + choices[..rng.below(4)].flat_map(steps => steps)
+}
+
+// Each join is undone by a removal, and the last steps may look at all of the joined records.
+fn with_histories(edit rng: Rng, size: Size) -> List<Step> {
+  var steps = List<Step>()
+  for name in histories {
+    steps.push(join(name, "region", "region"))
+    steps.push(
+      deduplicate(if rng.below(2) == 0 { "id" } else { "region" }, one(edit rng, Keep.all))
+    )
+  }
+
+  suffix = one(edit rng, ["_no", "_note"])
+  if suffix == "_note" {
+    steps.append(histories.map(name => join("{name}_notes", "{name}_no", "no")))
+  }
+
+  bound = int(one(edit rng, [0, 29, 30]))
+  conditions = histories.map(name => Condition { column: name + suffix, test: :at_least(bound) })
+  endings: List<List<Step>> =
+    [[:filter_any(conditions)], conditions.map(it => :filter(it))] + about_customers(size)
+  steps + one(edit rng, endings)
+}
+
+// Whichever steps follow the filter, and whether the first change works, a later one or none.
+fn check_any_later_steps(size: Size) {
+  sources = with_details(shop(size), size)
+  listed = filter("id", :one_of(List.filled_by(10, at => int(size - 10 + at))))
+  for seed in 0..200 {
+    var rng = random.new(u64(seed))
+    first: List<Step> = [one(edit rng, [at_least("spend", size - 10), copy listed])]
+    if rng.below(4) == 0 {
+      _ = ask(sources, first + with_histories(edit rng, size), `{"plan": 0}`)
+    } else {
+      expected = if rng.below(2) == 0 { `{"plan": 0}` } else { `{"plan": 0, "kind": 1}` }
+      _ = ask(sources, first + with_offers(edit rng, size), expected)
+    }
+  }
+}
+
+// Each change gives a region's offers to a different customer, and the last removal keeps them all.
+// Half of the customers pass, so the changes let few rows past for each that's already there.
+fn only_promising_changes_are_tried(size: Size) -> Bool {
+  sources = shop(size)
+  steps = [
+    at_least("spend", size / 2),
+    deduplicate("region", :first),
+    join("offers", "region", "region"),
+    deduplicate("offer", :last),
+  ]
+  var found = List<List<Step>>()
+  for age in [size / 2, 5, 0] {
+    report = ask(sources, steps[..] + [filter("age", :below(int(age)))], `{"plan": 0}`)
+    found.push(report.suggestions.filter(it => it.step == 0).map(it => it.replacement))
+  }
+
+  found == [[at_least("spend", size / 2 - 1)], [at_least("spend", 4)], []]
 }
 
 // Small questions come first, so that a cost which multiplies fails before it fills the memory.
@@ -83,6 +195,9 @@ fn main() -> u8 {
   passed = a_change_that_works_is_cheap(25)
     and a_change_that_works_is_cheap(100)
     and changes_that_fail_are_cheap(4000)
+    and only_promising_changes_are_tried(4000)
     and changes_that_fail_are_cheap(64_000)
-  if passed { 0 } else { 1 }
+  if not passed { return 1 }
+  check_any_later_steps(3000)
+  0
 }
