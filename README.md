@@ -148,7 +148,7 @@ The tests are `equals`, `not_equals`, `one_of`, `none_of`, `at_least`, `above`, 
 
 Everything is held in memory. With a million records and six steps, a question takes 1 to 10 seconds, depending on the question and the machine, and the process needs about 2 GB. Three things can cost much more:
 - A suggestion is rerun in full, so a change that admits many rows costs as much as that larger pipeline does.
-- Ruling out the changes that don't work can take as long as a run without the filter. That matters if the filter guards a many-to-many join.
+- Ruling out the changes that don't work can take as long as a run without the filter. That matters if the filter guards a many-to-many join. One kind of pipeline can cost more, up to a run for each change that fails: a duplicate removal keeps a different row under each change, that row is then joined to many partners, and a later join or removal has one of the partners' columns in its key.
 - Overwritten columns that really depend on one another can each double the cost, or more. That takes columns that could help with more than one value, as a join's key or a column that's copied to a differently described one can, and that all meet in one later join or overwrite. With 16 cleaned columns in one join's key, one record took 2 seconds and 1 GB. Other columns only add to the cost: cleaning and describing 200 takes 0.2 seconds and 100 MB.
 
 ## What's proved
@@ -203,4 +203,4 @@ Random questions are compared with a slow, plain model in tests/, which calls no
 - That a set is offered whenever a route's would work, that it's the smallest, and that its replacements are a suggestion's and in step order. When none works, that it's a duplicate that loses the row.
 - That a rounding keeps the choice of changes, rounds just the bounds that it should, and takes each to the next multiple, less than one unit away.
 
-Reading tables, the `Problem` for each bad name, and the wording are tested by examples. test/large.stet asks about 200,000 records, test/costs.stet limits the time and memory of questions about many-to-many joins and large groups of duplicates, and test/wide.stet does that for many overwritten columns. test/in_full.stet times questions with many routes and many sets.
+Reading tables, the `Problem` for each bad name, and the wording are tested by examples. test/large.stet asks about 200,000 records, test/costs.stet limits the time and memory of questions about many-to-many joins and large groups of duplicates, test/suggesting.stet does that for the steps that follow a filter, and test/wide.stet for many overwritten columns. test/in_full.stet times questions with many routes and many sets.

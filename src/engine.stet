@@ -100,11 +100,15 @@ fn joined(lookup: Lookup, row: Row, parent: Size) -> List<Row> {
       nulls = List.filled(lookup.added.size, Value.null)
       [Row { ..row, cells: Frozen.of(row.cells.value + nulls), parent }]
     }
-    (:inner | :left, false) => partners.map(record => Row {
-      cells: Frozen.of(row.cells.value + pick(lookup.table.rows[record], lookup.added)),
-      sources: Frozen.of(row.sources.value + [Source { table: lookup.name, record }]),
-      parent,
-    })
+    (:inner | :left, false) => partners.map(record => paired(lookup, row, record, parent))
+  }
+}
+
+pub fn paired(lookup: Lookup, row: Row, record: Size, parent: Size) -> Row {
+  Row {
+    cells: Frozen.of(row.cells.value + pick(lookup.table.rows[record], lookup.added)),
+    sources: Frozen.of(row.sources.value + [Source { table: lookup.name, record }]),
+    parent,
   }
 }
 

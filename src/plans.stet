@@ -70,6 +70,9 @@ pub type Action =
   | overwrite(Write)
   | deduplicate(key: List<Size>, keep: Keep)
 
+// Only such a step can make more rows than it receives.
+pub fn Action.adds_partners(self) -> Bool { self is :join(lookup) and lookup.kind != :anti }
+
 pub data Check { column: Size, matcher: Matcher }
 
 pub fn Check.passes(self, cells: [Value]) -> Bool { @matcher.passes(cells[@column]) }

@@ -1,7 +1,7 @@
 // Works out which of a row's values can affect whether it becomes the described one.
 
-import ./patterns { Guess, Need, Pattern, cell }
-import ./plans { Plan, Stage }
+import ./patterns { Guess, Need, cell }
+import ./plans { Stage }
 import ./prospects { may_give }
 import ./values { Value }
 
@@ -88,27 +88,6 @@ pub fn wants_before(stage: Stage, after: Set<Want>) -> Set<Want> {
 
   wants.retain(want => want.column < stage.columns.size)
   wants
-}
-
-// Returns the columns that decide what really becomes of a row, in each step's input and then in
-// the output. Duplicates are left out of it, since whether a row is one depends on the other rows.
-pub fn columns_used(plan: Plan, goal: Pattern) -> List<List<Size>> {
-  var wants = Set.of(goal.columns_read().keys().map(column => Want { column, value: none }))
-  var found: List<List<Size>> = [wants.map(want => want.column)]
-  for stage in reverse plan.stages {
-    wants = wants_before(stage, wants)
-    tested: List<Size> = match stage.action {
-      :filter(checks) => checks.map(check => check.column)
-      :overwrite(write) => if write.when is some(check) { [check.column] } else { [] }
-      :join(_) | :rename | :select(_) | :deduplicate(_, _) => []
-    }
-
-    wants.extend(tested.map(column => Want { column, value: none }))
-    found.push(wants.map(want => want.column))
-  }
-
-  found.reverse()
-  found
 }
 
 // The rest is for claims.

@@ -10,6 +10,12 @@ pub type Covered { starts: SortedMap<Int, Int> }
 
 pub fn Covered.new() -> Covered { Covered { starts: SortedMap.new() } }
 
+pub fn Covered.of(spans: [Span]) -> Covered {
+  var covered = Covered.new()
+  for span in spans { _ = covered.cover(span) }
+  covered
+}
+
 // Adds a span, and returns the parts of it that weren't covered yet.
 pub fn Covered.cover(edit self, span: Span) -> List<Span> {
   var fresh = List<Span>(), from = span.start, merged = span
@@ -23,6 +29,10 @@ pub fn Covered.cover(edit self, span: Span) -> List<Span> {
   if from < span.end { fresh.push(Span { start: from, end: span.end }) }
   _ = @starts.put(merged.end, merged.start)
   fresh
+}
+
+pub fn Covered.overlaps(self, span: Span) -> Bool {
+  @starts.iter().greater_than(span.start).first() is some(entry) and entry.value < span.end
 }
 
 fn Covered.first_touching(self, span: Span) -> Span? {

@@ -10,6 +10,7 @@ test "spans agree with a list of counts" (ends: List<(Position, Position)>) {
       counts[at] += 1
     }
 
+    expect covered.overlaps(span) == (fresh.sum() < span.end - span.start)
     expect depths(covered.cover(span), 20) == fresh
   }
 

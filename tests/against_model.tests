@@ -329,6 +329,11 @@ test "suggestions are right when the rows that they admit displace each other" (
   for _ in 0..10 { check_suggestions(questions.with_duplicates(edit rng)) }
 }
 
+test "suggestions are right when joins and the removal of duplicates take turns" (seed: u64) {
+  var rng = random.new(seed)
+  for _ in 0..5 { check_suggestions(questions.with_partners(edit rng)) }
+}
+
 fn check_suggestions(asked: Question) {
   :lost(report) = whynot.explain(asked.sources, asked.pipeline, asked.expected) else return
   expect report.suggestions.all(suggestion => asked.pipeline.steps[suggestion.step] is :filter(_))

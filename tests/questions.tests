@@ -53,6 +53,43 @@ pub fn with_duplicates(edit rng: Rng) -> Question {
   Question { sources, pipeline: Pipeline { from: "main", steps }, expected }
 }
 
+// One filter with many possible changes, and then joins with many partners, each followed by a step
+// that removes duplicates. The other steps tell some of the partners apart.
+pub fn with_partners(edit rng: Rng) -> Question {
+  values: List<Value> = [int(0), int(1), int(2)]
+  var sources = Tables()
+  for name in table_names {
+    rows = List.filled_by(8, _ => [8, 3, 2].map(choices => int(rng.below(choices))))
+    sources[name] = Table.new(table_columns, rows)
+  }
+
+  tests: List<Test> = [:above(int(6)), :below(int(1)), :one_of([int(1)])]
+  var steps: List<Step> = [:filter(Condition { column: "a", test: one(edit rng, tests) })]
+  var columns = copy table_columns
+  for table in table_names[1..] {
+    if rng.below(4) > 0 {
+      on: List<(Text, Text)> = [(one(edit rng, columns), "c")]
+      steps.push(:join(Join { table, on, kind: one(edit rng, [:inner, :left]), prefix: table }))
+      columns.append([table + "a", table + "b"])
+    }
+
+    if rng.below(2) == 0 {
+      steps.push(step(edit rng, edit columns, "s{steps.size}", values, 4))
+    }
+
+    key = List.filled_by(few(edit rng), _ => one(edit rng, columns))
+    steps.push(:deduplicate(Deduplicate { key, keep: one(edit rng, Keep.all) }))
+  }
+
+  for _ in 0..rng.below(3) {
+    steps.push(step(edit rng, edit columns, "s{steps.size}", values, 4))
+  }
+
+  var expected = Record()
+  for _ in 0..2 { expected[one(edit rng, columns)] = one(edit rng, values) }
+  Question { sources, pipeline: Pipeline { from: "main", steps }, expected }
+}
+
 // Several filters and then several steps that remove duplicates, with other steps among them. Rows
 // then meet many obstacles, and letting one past changes what becomes of others.
 pub fn with_obstacles(edit rng: Rng) -> Question {

@@ -1,0 +1,66 @@
+// Says which rows really end up as described, unless they're removed as duplicates.
+
+import ./backward { Trail }
+import ./engine { Row }
+import ./plans { Plan }
+import ./steps { Matcher }
+import ./stretches { Probe, Stretch }
+import ./values { Value }
+
+pub type Outlook {
+  trail: read Trail,
+  pub readonly stretch: Stretch,
+  // For a step, and the stretch's view of a row that it receives.
+  settled: Map<(Size, List<Value>), Bool> = Map(),
+}
+
+// It can be asked about the step `first`, or any later one.
+pub fn Outlook.new(plan: Plan, trail: Trail, first: Size) -> Outlook {
+  var described = List<Probe>()
+  for need in trail.rows[plan.stages.size].needs {
+    for columns, accepted in need.ways {
+      [column] = columns else panic("each described value has one column in the output")
+      test = Matcher.new(:one_of(accepted.keys().map(values => values[0])))
+      described.push(Probe { column, test: Frozen.of(test) })
+    }
+  }
+
+  Outlook { trail, stretch: Stretch.new(plan, first, plan.stages.size, described, :first) }
+}
+
+// With their duplicates left in, the later joins can make far more rows than any run does. So this
+// spends one credit for each row that it makes, and returns none if they run out.
+pub fn Outlook.reaches(edit self, step: Size, row: Row, edit credit: Int) -> Bool? {
+  if not @trail.rows[step].fits(row.cells) { return false }
+  key = (step, @stretch.view_of(step, row))
+  if @settled.get(key) is some(answer) { return answer }
+
+  answer = try @search(step, row, edit credit)
+  @settled[key] = answer
+  answer
+}
+
+fn Outlook.search(edit self, first: Size, start: Row, edit credit: Int) -> Bool? {
+  var pending: List<(Size, Row)> = [(first, start)]
+  while pending.pop() is some((step, row)) {
+    if step == @stretch.end {
+      if @trail.rows[step].fits(row.cells) { return true }
+    } else if credit <= 0 {
+      return none
+    } else if step > first and pending.is_empty() and @has_many_partners(step, row) {
+      // Rows that were told apart until now may be alike from here on, and share one search.
+      // allow(may-not-terminate): Each call is for a later step, so the pipeline limits the depth.
+      return @reaches(step, row, edit credit)
+    } else {
+      children = @stretch.apply(step, [row])
+      credit -= children.size
+      for child in take children { pending.push((step + 1, child)) }
+    }
+  }
+
+  false
+}
+
+fn Outlook.has_many_partners(self, step: Size, row: Row) -> Bool {
+  @stretch.plan.stages[step].action is :join(lookup) and lookup.partners(row.cells).size > 1
+}
