@@ -2,9 +2,11 @@
 // measures the process's peak memory, so it's a script of its own.
 
 import json
-import whynot { Condition, Overwrite, Pipeline, Record, Step, Table, Tables, Value, int }
+import whynot {
+  Condition, Join, JoinKind, Overwrite, Pipeline, Record, Step, Table, Tables, Value, int,
+}
 import ./measuring { cpu_ms, is_within, peak_mb }
-import ./writing { at_least, join }
+import ./writing { at_least, deduplicate, filter, join }
 
 const spare_columns = 100
 
@@ -32,10 +34,12 @@ fn cleaning(column: Str) -> Step {
 
 data Cost { ms: Int, peak_mb: Int }
 
-// Asks about the customer who spends too little, with these steps before the join.
-fn ask(sources: Tables, earlier: [Step]) -> Cost {
-  steps = copy earlier + [join("postcodes", "postcode", "postcode"), at_least("spend", 100)]
-  expected = json.decode<Record>(`{"name": "n1", "country": "England"}`)
+fn look_up() -> List<Step> { [join("postcodes", "postcode", "postcode")] }
+
+// Asks about the customer who spends too little, with these steps before the filter.
+fn ask(sources: Tables, earlier: [Step], described: Str = `"country": "England"`) -> Cost {
+  steps = copy earlier + [at_least("spend", 100)]
+  expected = json.decode<Record>(`{"name": "n1", ` + described + "}")
   started = cpu_ms()
   answer = whynot.explain(sources, Pipeline { from: "customers", steps }, expected)
   cost = Cost { ms: cpu_ms() - started, peak_mb: peak_mb() }
@@ -48,22 +52,86 @@ fn ask(sources: Tables, earlier: [Step]) -> Cost {
   cost
 }
 
-fn adds_little(what: Str, with_steps: Cost, without: Cost) -> Bool {
-  is_within(what, with_steps.ms, 2 * without.ms + 200, "ms")
+// `alone` is what the steps cost with small tables.
+fn adds_little(what: Str, with_steps: Cost, without: Cost, alone: Cost) -> Bool {
+  is_within(what, with_steps.ms, 2 * (without.ms + alone.ms) + 200, "ms")
     and is_within(what, with_steps.peak_mb, without.peak_mb * 3 / 2 + 50, "MB")
 }
 
 fn cleaning_and_renaming_add_little(postcodes: Size) -> Bool {
   sources = tables(postcodes)
-  without = ask(sources, [])
-  cleaned = List.filled_by(spare_columns, at => cleaning("c{at}"))
-  renamed: List<Step> = List.filled_by(spare_columns, at => :rename("c{at}", "d{at}"))
-  adds_little("cleaning", ask(sources, cleaned), without)
-    and adds_little("renaming", ask(sources, renamed), without)
+  without = ask(sources, look_up())
+  cleaned = List.filled_by(spare_columns, at => cleaning("c{at}")) + look_up()
+  renamed = List.filled_by(spare_columns, at => Step.rename("c{at}", "d{at}")) + look_up()
+  adds_little("cleaning", ask(sources, cleaned), without, ask(tables(100), cleaned))
+    and adds_little("renaming", ask(sources, renamed), without, ask(tables(100), renamed))
 }
 
-// The small table comes first, so that a cost which multiplies fails before it fills the memory.
+fn join_codes(ours: Str, kind: JoinKind, prefix: Str) -> Step {
+  :join(Join { table: "codes", on: [(ours, "code")], kind, prefix })
+}
+
+// One step of every kind, none of which loses a row or changes a column that matters.
+fn unrelated_steps(columns: [Text], at: Size) -> List<Step> {
+  column = "c{at}"
+  fresh = "d{at}"
+  [
+    filter(column, :not_equals(:null)),
+    :filter_any([Condition { column, test: :not_equals(:null) }]),
+    :rename(column, fresh),
+    :select(copy columns[at % 2..] + columns[..at % 2]),
+    cleaning(column),
+    :overwrite(Overwrite { column: fresh, to: :value(int(0)) }),
+    :overwrite(Overwrite { column, to: :column("postcode") }),
+    deduplicate("name", :last),
+    join_codes(column, :inner, fresh),
+    join_codes("postcode", :left, fresh),
+    join_codes("name", :anti, fresh),
+  ]
+}
+
+// Each postcode leads to a plot, and each plot to its details.
+fn linked_tables(size: Size) -> Tables {
+  var sources = tables(size)
+  sources["codes"] = Table.from_csv("code,meaning\nN/A,missing\n")
+  sources["links"] =
+    Table.new(["postcode", "plot"], List.filled_by(size, at => { [Value.text("P{at}"), int(at)] }))
+
+  sources["plots"] = Table.new(["plot", "country", "soil"], List.filled_by(size, at => {
+    [int(at), :text("England"), :text("clay")]
+  }))
+
+  sources
+}
+
+// Before the join, after it, or before a second one that it gives a key to, and however many of the
+// table's columns are described.
+fn any_unrelated_steps_add_little(size: Size) -> Bool {
+  sources = linked_tables(size)
+  small = linked_tables(100)
+  joins = [join("links", "postcode", "postcode"), join("plots", "plot", "plot")]
+  for described in [`"soil": "clay"`, `"soil": "clay", "country": "England"`] {
+    without = ask(sources, joins, described)
+    for place in 0..=joins.size {
+      columns =
+        whynot.run(sources, Pipeline { from: "customers", steps: copy joins[..place] }).columns
+      choices = List.filled_by(spare_columns, at => unrelated_steps(columns, at))
+      for kind in 0..choices[0].size {
+        steps = copy joins[..place] + choices.map(all => all[kind]) + joins[place..]
+        what = "{described} with steps of kind {kind} after {place} joins"
+        alone = ask(small, steps, described)
+        if not adds_little(what, ask(sources, steps, described), without, alone) { return false }
+      }
+    }
+  }
+
+  true
+}
+
+// The small tables come first, so that a cost which multiplies fails before it fills the memory.
 fn main() -> u8 {
-  passed = cleaning_and_renaming_add_little(50_000) and cleaning_and_renaming_add_little(1_000_000)
+  passed = any_unrelated_steps_add_little(30_000)
+    and cleaning_and_renaming_add_little(50_000)
+    and cleaning_and_renaming_add_little(1_000_000)
   if passed { 0 } else { 1 }
 }
