@@ -9,7 +9,7 @@
 5. Its counts are the real difference between the two outputs.
 6. Of the changes that let one of a filter's lost candidates past, a suggestion is the smallest that works, before any rounding, and the filter still passes all that it passed before.
 7. A misspelled table or column is refused, and is never explained as a missing record.
-8. Columns that have no bearing on one another add to a question's cost, and never multiply it.
+8. Columns that have no bearing on one another add to a question's cost, and never multiply it. Nor do their steps multiply the cost of a joined table.
 9. An overwrite that a no-source answer lists really is at that step and writes that value, and none that fits the rule in README.md is left out.
 10. A route's obstacles are real and complete. If its row alone is let past the first few, the next is just where it's lost. Let past them all, it's in the output as described, unless the route ends at a join.
 11. Asking in full refuses the same questions and gives the same answer, and only adds to a lost one. The ordinary question pays nothing for it.

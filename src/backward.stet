@@ -24,9 +24,7 @@ pub fn described(plan: Plan, expected: Record) -> Pattern fails Problem {
     }
 
     column = plan.output_columns.find(name) else fail :not_in_output(name)
-    var need = Need {}
-    need.accept([column], [value])
-    needs.push(need)
+    needs.push(Need.of([column], Frozen.of(Set<List<Value>>.of([[value]]))))
   }
 
   Pattern { needs }
@@ -57,7 +55,8 @@ pub fn whole_trail(plan: Plan, goal: Pattern) -> Trail {
     origins = table_origins(lookup, width, :absent)
 
     // A record that only has the key adds nothing to what the rows on the other side show.
-    evidence = reading_past(rows[step + 1].evidence(), width).traced(origins)
+    added = Pattern { needs: rows[step + 1].needs.map(need => reading_past(need, width)) }
+    evidence = added.evidence().traced(origins)
     joined_records[step] = rows[step + 1].traced(origins).with_need(evidence)
   }
 
@@ -181,7 +180,18 @@ fn before_write(write: Write, width: Size, after: Pattern) -> Pattern {
     }
   }
 
-  Pattern { needs: after.needs.map(need => need.traced(unwritten).either(need.traced(written))) }
+  Pattern {
+    needs: after.needs.map(need => {
+      need.traced(unwritten).either(reading(need, write.column).traced(written))
+    }),
+  }
+}
+
+// Keeps the ways that read this column.
+fn reading(need: Need, column: Size) -> Need {
+  var ways = copy need.ways
+  ways.retain((columns, _) => columns.has(column))
+  Need { ways }
 }
 
 fn before_any_partner(lookup: Lookup, width: Size, after: Pattern) -> Pattern {
@@ -289,12 +299,19 @@ fn or_by_key(take need: Need, lookup: Lookup, records: [Size], from_table: Need)
     }
   }
 
-  for record in records {
+  var keys = Set<List<Value>>()
+  for at, record in records {
+    invariant every row: Guess {
+      if is_supplied(lookup, records[..at], from_table, row) {
+        any key in keys { patterns.holds(row, lookup.row_key, key) }
+      }
+    }
+
     cells = lookup.table.rows[record]
-    if from_table.is_met_by(cells) { need.accept(lookup.row_key, pick(cells, lookup.table_key)) }
+    if from_table.is_met_by(cells) { keys.add(pick(cells, lookup.table_key)) }
   }
 
-  need
+  need.either(Need.of(lookup.row_key, Frozen.of(keys)))
 }
 
 spec fn is_supplied(lookup: Lookup, records: [Size], from_table: Need, row: [Value?]) -> Bool {

@@ -9,7 +9,11 @@ pub data Pattern { needs: List<Need> }
 // A need can be met in several ways, since a later step may copy its value from another column, or
 // look it up by a key. Each way is some columns, and the values that they may have together. A way
 // with no columns is met by any row, and stands for a value that a later step can supply.
-pub data Need { ways: Map<List<Size>, Set<List<Value>>> = Map() }
+pub data Need { ways: Map<List<Size>, Accepted> = Map() }
+
+// This can have a key for each record of a joined table. So the needs at different steps share it,
+// and a step that doesn't change its values mustn't copy or even read them.
+pub type Accepted = Frozen<Set<List<Value>>>
 
 // Where a column's value comes from.
 pub type Origin =
@@ -62,19 +66,19 @@ pub fn Pattern.columns_read(self) -> Set<Size> {
   found
 }
 
-pub fn Need.accept(edit self, columns: [Size], take values: List<Value>) {
-  claim every row: Guess {
-    @admits(row) == ((old self).admits(row) or holds(row, columns, old values))
+// Returns a need that has just one way.
+pub fn Need.of(columns: [Size], take accepted: Accepted) -> Need {
+  claim every c: List<Size> {
+    every v: List<Value> { result.has(c, v) == (c == columns and (old accepted).has(v)) }
   }
 
-  spec before = self
-  spec added = values
-  @ways.get_or_insert(copy columns, Set()).add(values)
-  prove every c: List<Size> {
-    every v: List<Value> {
-      @has(c, v) == (before.has(c, v) or (c == columns and v == added))
-    }
+  claim every row: Guess {
+    result.admits(row) == any values in (old accepted).value { holds(row, columns, values) }
   }
+
+  var need = Need {}
+  if not accepted.is_empty() { need.ways[copy columns] = accepted }
+  need
 }
 
 // Returns a need that's met if either of the two is.
@@ -90,7 +94,11 @@ pub fn Need.either(take self, other: Need) -> Need {
       }
     }
 
-    @ways.get_or_insert(columns, Set()).add_all(accepted)
+    @ways[columns] = if @ways.get(columns) is some(own) {
+      Frozen.of((copy own.value).union(accepted.value))
+    } else {
+      accepted
+    }
   }
 
   self
@@ -141,51 +149,76 @@ pub fn Need.traced(self, origins: [Origin]) -> Need {
       }
     }
 
-    spec so_far = earlier
-    for values in accepted {
-      invariant every row: Guess {
-        if so_far.admits(row) { earlier.admits(row) }
-      }
-
-      invariant every v in accepted { _rest.has(v) or earlier.covers(origins, columns, v) }
-
-      if traced_values(columns, values, origins) is some((sources, kept)) {
-        earlier.accept(sources, kept)
-      }
-    }
+    earlier = earlier.either(traced_way(columns, accepted, origins))
   }
 
   earlier
 }
 
-// Returns the earlier columns and the values that they'd need, or none if no values would do.
-fn traced_values(
-  columns: [Size],
-  values: [Value],
-  origins: [Origin],
-) -> (List<Size>, List<Value>)? {
+fn traced_way(columns: [Size], accepted: Accepted, origins: [Origin]) -> Need {
+  claim every values in accepted.value { result.covers(origins, columns, values) }
+
+  sources = source_columns(columns, origins)
+  if sources.size == columns.size { return Need.of(sources, accepted) }
+  if columns.any(at => origins[at] == :absent) { return Need {} }
+  if columns.all(at => origins[at] == :unknown) { return Need.of([], Frozen.of(Set.of([[]]))) }
+
+  var kept = Set<List<Value>>()
+  for values in accepted.value {
+    invariant every done in accepted.value {
+      _rest.has(done) or every row: Guess {
+        every later: Guess {
+          if comes_from(later, origins, row) and holds(later, columns, done) {
+            any needed in kept { holds(row, sources, needed) }
+          }
+        }
+      }
+    }
+
+    if traced_values(columns, values, origins) is some(needed) { kept.add(needed) }
+  }
+
+  Need.of(sources, Frozen.of(kept))
+}
+
+// Returns the earlier columns that any of these come from.
+fn source_columns(columns: [Size], origins: [Origin]) -> List<Size> {
+  columns.filter_map(at => if origins.get(at) is some(:column(source)) {
+    some(source)
+  } else {
+    none
+  })
+}
+
+// Returns the values that those columns would need, or none if no values would do.
+fn traced_values(columns: [Size], values: [Value], origins: [Origin]) -> List<Value>? {
   claim every row: Guess {
     every later: Guess {
       if comes_from(later, origins, row) and holds(later, columns, values) {
-        result is some((earlier, needed)) and holds(row, earlier, needed)
+        result is some(needed) and holds(row, source_columns(columns, origins), needed)
       }
     }
   }
 
-  var sources = List<Size>(), kept = List<Value>()
+  var kept = List<Value>()
   for at, column in columns {
-    match origins[column] {
-      :column(source) => {
-        sources.push(source)
-        kept.push(values[at])
+    invariant every row: Guess {
+      every later: Guess {
+        if comes_from(later, origins, row) and holds(later, columns, values) {
+          holds(row, source_columns(columns[..at], origins), kept)
+        }
       }
+    }
+
+    match origins[column] {
+      :column(_) => kept.push(values[at])
       :constant(value) => if value != values[at] { return none }
       :unknown => {}
       :absent => return none
     }
   }
 
-  (sources, kept)
+  kept
 }
 
 // The rest is for claims.
