@@ -1,5 +1,5 @@
 import json
-import whynot { Condition, Deduplicate, Record, Step, int }
+import whynot { Condition, Deduplicate, Record, Step, Table, Tables, int }
 import ./export { active, at_least, big_spenders, join_orders, mailable, tables }
 import ./shop { deduplicate, filter, join, overwrite }
 
@@ -84,4 +84,36 @@ test "a duplicate is named as the reason that there's no change" {
 test "a set says how many rows it pushes out" {
   steps = [filter("id", :at_most(int(1))), :deduplicate(Deduplicate { key: [], keep: :last })]
   expect words(steps, `{"name": "Bo"}`).ends_with("admits 0 other rows, and pushes out 1 row")
+}
+
+// Bo and Cy are both in Hull, and both spend too little.
+fn townsfolk() -> Tables {
+  people = "name,spend,town,age\nAnn,250,York,30\nBo,80,Hull,70\nCy,80,Hull,70\nDi,90,York,40\n"
+  Map.of_pairs([("customers", Table.from_csv(people, numbers: ["spend", "age"]))])
+}
+
+fn about_townsfolk(later: [Step], expected: Str) -> Text {
+  pipeline = big_spenders(later)
+  whynot.explain_in_full(townsfolk(), pipeline, json.decode<Record>(expected)).describe(pipeline)
+}
+
+test "a suggestion says how many described rows it produces, if there are several" {
+  pipeline = big_spenders([])
+  hull = whynot.explain(townsfolk(), pipeline, json.decode<Record>(`{"town": "Hull"}`))
+  expect hull.describe(pipeline).lines().last_items(2) == [
+    "Change steps[0] to filter spend >= 80:",
+    "  a rerun produces 2 rows that fit the description, and admits 1 other row",
+  ]
+  expect about_townsfolk([], `{"name": "Di"}`)
+    .ends_with("\n  a rerun produces the row, and admits 0 other rows")
+}
+
+test "a set says how many described rows it produces, if there are several" {
+  lines = about_townsfolk([filter("age", :at_most(int(60)))], `{"town": "Hull"}`).lines()
+  expect lines.last_items(4) == [
+    "Change these steps together:",
+    "  steps[0] to filter spend >= 80",
+    "  steps[1] to filter age <= 70",
+    "  a rerun produces 2 rows that fit the description, and admits 1 other row",
+  ]
 }
