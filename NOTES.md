@@ -6,7 +6,7 @@
 2. A step is blamed only if it really receives the candidate, and passes on nothing from it that could still become the described row.
 3. No possible source goes unexplained: every record that could have produced the row is followed to where it was lost.
 4. A suggestion or a set of changes is offered only if the pipeline, rerun with it, produces the described row.
-5. Its counts are the real difference between the two outputs.
+5. Its counts are the real difference between the two outputs, and the words give all of them.
 6. Of the changes that let one of a filter's lost candidates past, a suggestion is the smallest that works, before any rounding, and the filter still passes all that it passed before.
 7. A misspelled table or column is refused, and is never explained as a missing record.
 8. Columns that have no bearing on one another add to a question's cost, and never multiply it. Nor do their steps multiply the cost of a joined table.

@@ -43,7 +43,7 @@ Steps and records are numbered from 0. demo/main.stet is a longer example, with 
 
 A `Loss` has the `step`, the `sources` that the candidate was made from, the `row` as the step received it, and a `reason`, such as `:filtered`, `:no_partner(key)`, `:overwritten(column, old, new)` or `:replaced_by(sources)`.
 
-A `Suggestion` has a `step` and its `replacement`, which `applied_to(pipeline)` puts in place. It moves a bound, or makes an exception for one value. It counts the `expected_rows` that a rerun produced, the `other_rows` that it admitted, and the `displaced_rows` that then lost their place as duplicates.
+A `Suggestion` has a `step` and its `replacement`, which `applied_to(pipeline)` puts in place. It moves a bound, or makes an exception for one value. It counts the `expected_rows` that a rerun produced, the `other_rows` that it admitted, and the `displaced_rows` that then lost their place as duplicates. The words give all three, as in "a rerun produces 2 rows that fit the description, and admits 1 other row, and pushes out 1 row".
 
 A loss or a suggestion can be written as JSON alone, in the form that it has inside an answer.
 

@@ -119,21 +119,27 @@ fn route_lines(route: Route, pipeline: Pipeline) -> List<Text> {
 fn suggestion_lines(suggestion: Suggestion) -> List<Text> {
   [
     "Change steps[{suggestion.step}] to {step_text(suggestion.replacement)}:",
-    rerun_line(suggestion.other_rows, suggestion.displaced_rows),
+    rerun_line(suggestion.expected_rows, suggestion.other_rows, suggestion.displaced_rows),
   ]
 }
 
 fn change_set_lines(set: ChangeSet) -> List<Text> {
   ["Change these steps together:"]
     + set.replacements.map(one => "  steps[{one.step}] to {step_text(one.replacement)}")
-    + [rerun_line(set.other_rows, set.displaced_rows)]
+    + [rerun_line(set.expected_rows, set.other_rows, set.displaced_rows)]
 }
 
-fn rerun_line(other_rows: Size, displaced_rows: Size) -> Text {
+fn rerun_line(expected_rows: Size, other_rows: Size, displaced_rows: Size) -> Text {
+  described: Text = if expected_rows == 1 {
+    "the row"
+  } else {
+    "{expected_rows.with_commas()} rows that fit the description"
+  }
+
   others = other_rows.with_noun("other row", "other rows")
   displaced = displaced_rows.with_noun("row", "rows")
   ending = if displaced_rows > 0 { ", and pushes out {displaced}" } else { "" }
-  "  a rerun produces the row, and admits {others}{ending}"
+  "  a rerun produces {described}, and admits {others}{ending}"
 }
 
 table no_change_text(reason: NoChange) -> Text {
