@@ -117,3 +117,25 @@ test "a set says how many described rows it produces, if there are several" {
     "  a rerun produces 2 rows that fit the description, and admits 1 other row",
   ]
 }
+
+fn name_starts_with(size: Size) -> Step { filter("name", :starts_with("x".repeat(size))) }
+
+test "a later obstacle of 200 bytes is written out in every route" {
+  step = `filter name starts with "` + "x".repeat(174) + `"`
+  lines = about_townsfolk([name_starts_with(174)], `{"town": "Hull"}`).lines()
+  expect step.size == 200
+  expect lines[5] == "      steps[1], {step}:" and lines[12] == lines[5]
+  expect lines[18] == `  steps[1] to ` + step + ` or name = "Bo"`
+}
+
+test "a longer one is only written out in the first route that it stops, and in a change" {
+  step = `filter name starts with "` + "x".repeat(175) + `"`
+  lines = about_townsfolk([name_starts_with(175)], `{"town": "Hull"}`).lines()
+  expect lines[5] == "      steps[1], {step}:"
+  expect lines[12..15] == [
+    "      steps[1], as above:",
+    `        customers[2] {"name":"Cy","spend":80,"town":"Hull","age":70}`,
+    "          wouldn't pass",
+  ]
+  expect lines[18] == `  steps[1] to ` + step + ` or name = "Bo"`
+}
