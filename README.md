@@ -93,7 +93,7 @@ The report has three more fields. They're optional, and are left out of the JSON
 
 **`no_change`** says why there's neither. It's `:other_obstacles` if no route is stopped by simple filters alone. It's `:lost_as_duplicate` if some are, but with their changes made the row is lost as a duplicate.
 
-A route or a set can be written as JSON alone.
+A route or a set can be written as JSON alone. In the words, a later obstacle whose step takes more than 200 bytes is only written out by the first route that names it, and after that it's `steps[1], as above:`. Headings and changes are always written out whole.
 
 Asking in full costs the ordinary question and a few more runs. With 100,000 customers, 300,000 orders and 60,000 routes, it takes about 1.5 seconds and 500 MB. Three things make it costly:
 - Many routes. Each obstacle of each route has a copy of the row, so a broad description can make a very large answer. 600,000 routes took 14 seconds and 5 GB.
@@ -203,4 +203,4 @@ Random questions are compared with a slow, plain model in tests/, which calls no
 - That a set is offered whenever a route's would work, that it's the smallest, and that its replacements are a suggestion's and in step order. When none works, that it's a duplicate that loses the row.
 - That a rounding keeps the choice of changes, rounds just the bounds that it should, and takes each to the next multiple, less than one unit away.
 
-Reading tables, the `Problem` for each bad name, and the wording are tested by examples. test/large.stet asks about 200,000 records, test/costs.stet limits the time and memory of questions about many-to-many joins and large groups of duplicates, test/suggesting.stet does that for the steps that follow a filter, test/wide.stet for many overwritten columns, and test/lookups.stet for unrelated steps around a large table. test/in_full.stet times questions with many routes and many sets.
+Reading tables, the `Problem` for each bad name, and the wording are tested by examples. The counts and the long steps in the words are also tested on random questions. test/large.stet asks about 200,000 records, test/costs.stet limits the time and memory of questions about many-to-many joins and large groups of duplicates, test/suggesting.stet does that for the steps that follow a filter, test/wide.stet for many overwritten columns, and test/lookups.stet for unrelated steps around a large table. test/in_full.stet times questions with many routes and many sets, and test/long_steps.stet limits the size of their words.

@@ -72,7 +72,7 @@ pub fn Answer.describe(self, pipeline: Pipeline) -> Text {
 
 // The routes are in the order of the losses that they begin with.
 fn loss_lines(losses: [Loss], pipeline: Pipeline, routes: [Route] = []) -> List<Text> {
-  var lines = List<Text>(), shown = 0
+  var lines = List<Text>(), shown = 0, long_steps = Set<Size>()
   for at, loss in losses {
     if at == 0 or losses[at - 1].step != loss.step {
       lines.push("Lost at steps[{loss.step}], {step_text(pipeline.steps[loss.step])}:")
@@ -81,7 +81,7 @@ fn loss_lines(losses: [Loss], pipeline: Pipeline, routes: [Route] = []) -> List<
     lines.push("  {sources_text(loss.sources)} {json.encode(loss.row)}")
     lines.push("    {reason_text(loss.reason)}")
     while routes.get(shown) is some(route) and route.obstacles[0] == loss {
-      lines.append(route_lines(route, pipeline))
+      lines.append(route_lines(route, pipeline, edit long_steps))
       shown += 1
     }
   }
@@ -89,7 +89,7 @@ fn loss_lines(losses: [Loss], pipeline: Pipeline, routes: [Route] = []) -> List<
   lines
 }
 
-fn route_lines(route: Route, pipeline: Pipeline) -> List<Text> {
+fn route_lines(route: Route, pipeline: Pipeline, edit long_steps: Set<Size>) -> List<Text> {
   row = sources_text(route.sources)
   if route.obstacles.size == 1 {
     if not route.reaches_output { return ["    It can't be followed past this join."] }
@@ -100,7 +100,7 @@ fn route_lines(route: Route, pipeline: Pipeline) -> List<Text> {
     "    If let past, {row} would be stopped by steps that didn't really receive it:",
   ]
   for loss in route.obstacles[1..] {
-    lines.push("      steps[{loss.step}], {step_text(pipeline.steps[loss.step])}:")
+    lines.push("      steps[{loss.step}], {obstacle_text(loss.step, pipeline, edit long_steps)}:")
     lines.push("        {sources_text(loss.sources)} {json.encode(loss.row)}")
     lines.push("          {imagined_reason_text(loss.reason)}")
   }
@@ -114,6 +114,18 @@ fn route_lines(route: Route, pipeline: Pipeline) -> List<Text> {
   )
 
   lines
+}
+
+// A step is long if its words have more bytes than this.
+const longest_repeated = 200
+
+// Any number of routes may name a step, so only the first writes out a long one. `long_steps` has
+// those that have been written out.
+fn obstacle_text(step: Size, pipeline: Pipeline, edit long_steps: Set<Size>) -> Text {
+  if long_steps.has(step) { return "as above" }
+  words = step_text(pipeline.steps[step])
+  if words.size > longest_repeated { long_steps.add(step) }
+  words
 }
 
 fn suggestion_lines(suggestion: Suggestion) -> List<Text> {
