@@ -16,6 +16,7 @@
 12. A rounded filter passes every value that the unrounded change would, and its bound is less than one unit from the unrounded one.
 13. Rounding only changes moved bounds, their counts and the order of suggestions. A question with no rounding pays nothing for it.
 14. Finding a suggestion costs about as much as the changed pipeline or a run without the filter, whether or not a change works. README.md gives the one exception.
+15. Asking in full costs the ordinary question and a few more runs, except in the cases that README.md lists.
 
 # Other rules
 - The records that "could have produced" the row are those of the first table that fit the description once it's carried back through the steps, join keys included. If there are none, it's the records of any table that hold their own table's part of it, since a broken link between them is then the likely cause.

@@ -95,10 +95,11 @@ The report has three more fields. They're optional, and are left out of the JSON
 
 A route or a set can be written as JSON alone. In the words, a later obstacle whose step takes more than 200 bytes is only written out by the first route that names it, and after that it's `steps[1], as above:`. Headings and changes are always written out whole.
 
-Asking in full costs the ordinary question and a few more runs. With 100,000 customers, 300,000 orders and 60,000 routes, it takes about 1.5 seconds and 500 MB. Three things make it costly:
+Asking in full costs the ordinary question and a few more runs. With 100,000 customers, 300,000 orders and 60,000 routes, it takes about 1.5 seconds and 500 MB. Four things make it costly:
 - Many routes. Each obstacle of each route has a copy of the row, so a broad description can make a very large answer. 600,000 routes took 14 seconds and 5 GB.
 - Joins after a loss. Each lost row is paired with all of its partners, even if few of them fit the description. So a filter that guards a many-to-many join can cost as much as a run without it: 6,000 lost rows with 6,000 partners each took 7 seconds.
 - Many sets that fail or tie. The smallest are tried first, and going from one set to the next costs as much as the rows that they treat differently. That's little if they differ in one filter, but can be a rerun for each if they differ in several: 5,000 failing sets that each moved two bounds took 4 seconds, with 10,000 records.
+- Lost rows that displace a duplicate with many partners, in turn with rows that don't. Lost rows with the same key share the cost of those partners. But if a join first makes several rows from each, and only some of them displace the duplicate, each lost row can pay it again. So can each set that's tried.
 
 ## Rounding
 A change moves a bound to the missing row's own value, such as 83.17. For a rounder one, give `explain` or `explain_in_full` a `Rounding` as its last argument, `round_to`. It has a unit for each of some columns, by the names that their filters read. A unit is a power of ten, such as `number("0.1")`, `int(1)` or `int(100)`.
@@ -203,4 +204,4 @@ Random questions are compared with a slow, plain model in tests/, which calls no
 - That a set is offered whenever a route's would work, that it's the smallest, and that its replacements are a suggestion's and in step order. When none works, that it's a duplicate that loses the row.
 - That a rounding keeps the choice of changes, rounds just the bounds that it should, and takes each to the next multiple, less than one unit away.
 
-Reading tables, the `Problem` for each bad name, and the wording are tested by examples. The counts and the long steps in the words are also tested on random questions. test/large.stet asks about 200,000 records, test/costs.stet limits the time and memory of questions about many-to-many joins and large groups of duplicates, test/suggesting.stet does that for the steps that follow a filter, test/wide.stet for many overwritten columns, and test/lookups.stet for unrelated steps around a large table. test/in_full.stet times questions with many routes and many sets, and test/long_steps.stet limits the size of their words.
+Reading tables, the `Problem` for each bad name, and the wording are tested by examples. The counts and the long steps in the words are also tested on random questions. test/large.stet asks about 200,000 records, test/costs.stet limits the time and memory of questions about many-to-many joins and large groups of duplicates, test/suggesting.stet does that for the steps that follow a filter, test/wide.stet for many overwritten columns, and test/lookups.stet for unrelated steps around a large table. test/in_full.stet times questions with many routes and many sets, test/displacing.stet those whose lost rows displace a row with many partners, and test/long_steps.stet limits the size of their words.

@@ -2,15 +2,21 @@
 //
 // Only a step that removes duplicates looks at other rows, so the run is kept as just the rows that
 // those steps receive.
+//
+// One new row can displace a duplicate that has many partners. So a change waits at a join between
+// two of those steps until a later step is asked about, by when it may well have been undone.
 
+import sorted { SortedMap }
 import ./engine { Row }
 import ./plans { Plan }
-import ./rivals { Delta, Rivals }
+import ./rivals { Backlog, Delta, Rivals }
 
 pub type Imagined {
   pub readonly plan: read Plan,
-  rivals: Map<Size, Rivals>,  // For each step that removes duplicates.
-  end: Size,                  // No step from here on removes any.
+  rivals: Map<Size, Rivals>,          // For each step that removes duplicates.
+  start: Size,                        // No step before this one removes any.
+  end: Size,                          // No step from here on removes any.
+  waiting: SortedMap<Size, Backlog>,  // The changes that have reached each of some joins.
 }
 
 // The run has no rows at first.
@@ -22,14 +28,40 @@ pub fn Imagined.new(plan: Plan) -> Imagined {
     end = step + 1
   }
 
-  Imagined { plan, rivals, end }
+  Imagined { plan, rivals, start: rivals.keys().first() else 0, end, waiting: SortedMap.new() }
+}
+
+// Returns the last step that removes duplicates before a join at which changes wait.
+pub fn Imagined.last_costly_removal(self) -> Size? {
+  join = try @plan.stages[..@end].find_last_where(stage => stage.action.adds_partners())
+  @rivals.keys().filter(step => step < join).last()
 }
 
 // Changes the rows that the step `first` receives, and so those that later steps do.
 pub fn Imagined.change(edit self, first: Size, take delta: Delta) {
+  if first >= @end { return }
+  @catch_up(first)
+  @pass_on(first, delta)
+}
+
+fn Imagined.pass_on(edit self, first: Size, take delta: Delta) {
   for step in first..@end {
     if delta.is_empty() { return }
+    if step > @start and @plan.stages[step].action.adds_partners() {
+      @waiting.get_or_insert(step, Backlog.new()).add(delta)
+      return
+    }
+
     delta = @update(step, delta)
+  }
+}
+
+// Brings the changes that are waiting as far as this step.
+fn Imagined.catch_up(edit self, step: Size) {
+  while @waiting.first() is some(entry) and entry.key < step {
+    join = entry.key
+    backlog = @waiting.remove(join) else panic("it's waiting")
+    @pass_on(join + 1, @update(join, backlog.total()))
   }
 }
 
@@ -41,14 +73,14 @@ pub fn Imagined.update(edit self, step: Size, take delta: Delta) -> Delta {
 }
 
 // Returns what a step makes of one of the rows that it receives.
-pub fn Imagined.made_from(self, step: Size, row: Row) -> List<Row> {
+pub fn Imagined.made_from(edit self, step: Size, row: Row) -> List<Row> {
   winner = @winner(step, row) else return engine.apply(@plan.stages[step].action, [row])
   if winner.sources == row.sources { [row] } else { [] }
 }
 
 // Returns the row that the step keeps for this one's key, if it's a step that removes duplicates.
-pub fn Imagined.winner(self, step: Size, row: Row) -> Row? {
-  // Calling `map` here would copy all of the rivals, in a build that isn't optimized.
-  rivals = try @rivals.get(step)
-  rivals.winner(row)
+pub fn Imagined.winner(edit self, step: Size, row: Row) -> Row? {
+  if not @rivals.has(step) { return none }
+  @catch_up(step)
+  @rivals[step].winner(row)
 }

@@ -38,3 +38,10 @@ test "as rows come and go, the ones that are kept are those that a fresh run kee
       == engine.winners_of(:deduplicate([0], keep), rows).map(at => rows[at])
   }
 }
+
+test "a backlog leaves out the rows that go and come back, or come and go" {
+  var backlog = Backlog.new()
+  backlog.add(Delta { gone: [row_at(0, 7), row_at(1, 7)], new: [row_at(2, 7)] })
+  backlog.add(Delta { gone: [row_at(2, 7)], new: [row_at(0, 7), row_at(1, 8)] })
+  expect backlog.total() == Delta { gone: [row_at(1, 7)], new: [row_at(1, 8)] }
+}

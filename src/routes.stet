@@ -6,9 +6,10 @@ import ./blame { Loss }
 import ./candidates { Finder }
 import ./engine { Row, Source }
 import ./imagined { Imagined }
-import ./plans { Action, Plan }
+import ./plans { Action, Plan, pick }
 import ./rivals { Delta }
 import ./tables { record_of }
+import ./values { Value }
 
 pub data Route {
   // The first is a real loss. Each other is where the row would be lost, if let past those before.
@@ -23,56 +24,123 @@ pub Route is Json
 pub fn follow(plan: Plan, trail: Trail) -> List<Route> {
   proved require trail.is_valid(plan)
 
-  var finder = Finder.new(plan, trail), run = Imagined.new(plan), routes = List<Route>()
+  var walk = Walk { finder: Finder.new(plan, trail), run: Imagined.new(plan) }
   first_rows = engine.first_rows(plan)
-  var obstacles = List<Loss>(), tasks = visits(edit finder, 0, first_rows)
-  run.change(0, Delta { new: first_rows })
-  while tasks.pop() is some(task) {
-    match task {
-      :take_back(step, delta) => {
-        run.change(step, delta)
-        _ = obstacles.pop()
+  walk.run.change(0, Delta { new: first_rows })
+  walk.visit(0, first_rows)
+  while walk.tasks.pop() is some(task) {
+    match take task {
+      :let_past(Stop { loss, made, passed }) => {
+        next = Size(loss.step + 1)
+        walk.obstacles.push(loss)
+        walk.run.change(next, Delta { gone: made, new: [passed] })
+        walk.tasks.push(:take_back(next, Delta { gone: [passed], new: made }))
+        walk.visit(next, [passed])
       }
-      :visit(step, row) if step == plan.stages.size =>
-        routes.push(Route { obstacles, sources: row.sources.value, reaches_output: true })
-      :visit(step, row) => {
-        made = run.made_from(step, row)
-        onward = visits(edit finder, step + 1, made)
-        if not onward.is_empty() {
-          tasks.append(onward)
-        } else if let_past(plan.stages[step].action, row) is some(passed) {
-          obstacles.push(loss_of(run, step, row))
-          run.change(step + 1, Delta { gone: made, new: [passed] })
-          tasks.push(:take_back(step + 1, Delta { gone: [passed], new: made }))
-          tasks.push(:visit(step + 1, passed))
-        } else {
-          routes.push(Route {
-            obstacles: obstacles + [loss_of(run, step, row)],
-            sources: row.sources.value,
-            reaches_output: false,
-          })
-        }
+      :take_back(step, delta) => {
+        walk.run.change(step, delta)
+        _ = walk.obstacles.pop()
       }
     }
   }
 
-  routes.sorted_by(route => route.obstacles[0].step)
+  var routes = take walk.routes
+  routes.sort_by(route => (route.obstacles[0].step, route.sources.map(source => source.record)))
+  routes
+}
+
+type Walk {
+  finder: Finder,
+  run: Imagined,
+  obstacles: List<Loss> = [],  // Those that let their row past in that run.
+  tasks: List<Task> = [],
+  routes: List<Route> = [],
 }
 
 // What's left to do is a stack, so that one route is finished before the next is imagined.
 type Task =
-  | visit(step: Size, Row)        // The step receives this candidate.
+  | let_past(Stop)
   | take_back(step: Size, Delta)  // Every route past the latest obstacle has been followed.
 
-// Returns a task for each of these rows that's a candidate, with the first row's on top.
-fn visits(edit finder: Finder, step: Size, rows: [Row]) -> List<Task> {
-  is_candidate = finder.mark_rows(step, rows)
-  var tasks = List<Task>()
-  for at, row in reverse rows {
-    if is_candidate[at] { tasks.push(:visit(step, row)) }
+// A step makes these rows from a candidate, and would make the other if it let the candidate past.
+data Stop { loss: Loss, made: List<Row>, passed: Row }
+
+// Follows the candidates among the rows that a step receives, each as far as its next obstacle.
+fn Walk.visit(edit self, first: Size, received: [Row]) {
+  var rows = candidates_in(edit @finder, first, received), stops = List<Stop>()
+  for step in first..@run.plan.stages.size {
+    if rows.is_empty() { break }
+    for row in take replace(edit rows, []) {
+      made = @run.made_from(step, row)
+      onward = candidates_in(edit @finder, step + 1, made)
+      if not onward.is_empty() {
+        rows.append(onward)
+      } else if let_past(@run.plan.stages[step].action, row) is some(passed) {
+        stops.push(Stop { loss: loss_of(edit @run, step, row), made, passed })
+      } else {
+        obstacles = @obstacles + [loss_of(edit @run, step, row)]
+        @routes.push(Route { obstacles, sources: row.sources.value, reaches_output: false })
+      }
+    }
   }
 
-  tasks
+  for row in rows {
+    @routes.push(Route { obstacles: @obstacles, sources: row.sources.value, reaches_output: true })
+  }
+
+  if stops.size > 1 and @run.last_costly_removal() is some(last) {
+    stops = sharing_keys(stops, stops.map(stop => keys_ahead(edit @finder, stop, last)))
+  }
+
+  stops.reverse()
+  for stop in take stops { @tasks.push(:let_past(stop)) }
+}
+
+fn candidates_in(edit finder: Finder, step: Size, rows: [Row]) -> List<Row> {
+  is_candidate = finder.mark_rows(step, rows)
+  var found = List<Row>()
+  for at, row in rows {
+    if is_candidate[at] { found.push(row) }
+  }
+
+  found
+}
+
+// A row's key at a step that removes duplicates.
+data Key { step: Size, values: List<Value> }
+
+// Returns the keys that the routes from this stop will have, up to and including the step `last`.
+fn keys_ahead(edit finder: Finder, stop: Stop, last: Size) -> Set<Key> {
+  var rows: List<Row> = [stop.passed], keys = Set<Key>()
+  for step in stop.loss.step + 1..=last {
+    action = finder.plan.stages[step].action
+    if action is :deduplicate(key, _) {
+      for row in rows { keys.add(Key { step, values: pick(row.cells, key) }) }
+      continue
+    }
+
+    for row in take replace(edit rows, []) {
+      onward = candidates_in(edit finder, step + 1, engine.apply(action, [row]))
+      if onward.is_empty() and let_past(action, row) is some(passed) { rows.push(passed) }
+      rows.append(onward)
+    }
+  }
+
+  keys
+}
+
+// Rows with the same key displace the same duplicate, whose partners only have to leave the run
+// once if their routes are followed in turn. So this groups the stops by the keys that most share.
+fn sharing_keys(take stops: List<Stop>, keys: [Set<Key>]) -> List<Stop> {
+  var counts = Map<Key, Int>()
+  for own in keys {
+    for key in own { counts.increment(key) }
+  }
+
+  commonest_first =
+    Set.of(counts.keys().filter(key => counts[key] > 1).sorted_by(key => -counts[key]))
+  ranks = keys.map(own => own.filter_map(key => commonest_first.position(key)).sorted())
+  List.filled_by(stops.size, at => at).sorted_by(at => ranks[at][..]).map(at => stops[at])
 }
 
 // Returns what a step would pass on if it let past a row that it stops, or none if it can't.
@@ -87,7 +155,7 @@ fn let_past(action: Action, row: Row) -> Row? {
   }
 }
 
-fn loss_of(run: Imagined, step: Size, row: Row) -> Loss {
+fn loss_of(edit run: Imagined, step: Size, row: Row) -> Loss {
   stage = run.plan.stages[step]
   Loss {
     step,

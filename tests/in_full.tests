@@ -33,6 +33,12 @@ test "the routes are those that the model finds by making each imagined run" (se
   }
 }
 
+test "the routes are the model's when joins and the removal of duplicates take turns" (seed: u64) {
+  var rng = random.new(seed)
+  asked = questions.with_partners(edit rng)
+  if in_full(asked) is :lost(report) { expect report.routes == imagining.routes(asked) }
+}
+
 test "let past its first few obstacles, a row is lost at the next, or else is in the output" (
   seed: u64,
 ) {
