@@ -3,7 +3,6 @@
 import ./backward { Trail }
 import ./engine { Row }
 import ./plans { Plan }
-import ./steps { Matcher }
 import ./stretches { Probe, Stretch }
 import ./values { Value }
 
@@ -20,8 +19,7 @@ pub fn Outlook.new(plan: Plan, trail: Trail, first: Size) -> Outlook {
   for need in trail.rows[plan.stages.size].needs {
     for columns, accepted in need.ways {
       [column] = columns else panic("each described value has one column in the output")
-      test = Matcher.new(:one_of(accepted.keys().map(values => values[0])))
-      described.push(Probe { column, test: Frozen.of(test) })
+      for values in accepted.value { described.push(Probe { column, reads: :equals(values[0]) }) }
     }
   }
 

@@ -5,8 +5,10 @@ import ./plans { Check, Lookup, Plan, Stage }
 import ./steps { Keep, Matcher }
 import ./values { Value }
 
-// Something that a step finds out about a row: whether a column passes a test, or else its value.
-pub data Probe { column: Size, test: Frozen<Matcher>? = none }
+// Something that's found out about a row, from one of its columns.
+pub data Probe { column: Size, reads: Reading = :value }
+
+pub type Reading = value | passes(read Matcher) | equals(Value)
 
 // With more tests than this on one column, it's cheaper to compare its values.
 const most_tests = 16
@@ -23,12 +25,17 @@ pub type Stretch {
   partners: Map<(Size, Size), List<Size>> = Map(),
 }
 
-pub fn Stretch.new(plan: Plan, first: Size, end: Size, asked: [Probe], keep: Keep) -> Stretch {
-  from plan
-
-  var probes: List<List<Probe>> = [copy asked]
+pub fn Stretch.new(
+  plan: Plan,
+  first: Size,
+  end: Size,
+  take asked: List<Probe>,
+  keep: Keep,
+) -> Stretch {
+  var probes: List<List<Probe>> = [asked]
   for stage in reverse plan.stages[first..end] {
-    probes.push(probes_before(stage, probes[probes.size - 1]))
+    asked = probes_before(stage, asked)
+    probes.push(asked)
   }
 
   probes.reverse()
@@ -78,18 +85,21 @@ fn Stretch.unalike(self, step: Size, lookup: Lookup, records: [Size]) -> List<Si
 }
 
 fn Probe.result_for(self, value: Value) -> Value {
-  if @test is some(test) { :bool(test.value.passes(value)) } else { value }
+  match @reads {
+    :value => value
+    :passes(matcher) => :bool(matcher.passes(value))
+    :equals(other) => :bool(value == other)
+  }
 }
 
-fn probes_before(stage: Stage, after: [Probe]) -> List<Probe> {
-  var probes = copy after
+fn probes_before(stage: Stage, take probes: List<Probe>) -> List<Probe> {
   match stage.action {
     :rename | :deduplicate(_, _) => {}
     :filter(checks) => for check in checks { add(edit probes, probe_for(check)) }
     :select(kept) => for edit probe in probes { probe.column = kept[probe.column] }
     :join(lookup) => for column in lookup.row_key { add(edit probes, Probe { column }) }
     :overwrite(write) => {
-      written = after.filter(probe => probe.column == write.column)
+      written = probes.filter(probe => probe.column == write.column)
       if write.to is :column(column) {
         for probe in written { add(edit probes, Probe { ..probe, column }) }
       }
@@ -103,16 +113,16 @@ fn probes_before(stage: Stage, after: [Probe]) -> List<Probe> {
 }
 
 fn probe_for(check: Check) -> Probe {
-  Probe { column: check.column, test: Frozen.of(check.matcher) }
+  Probe { column: check.column, reads: :passes(check.matcher) }
 }
 
 // A column's value settles every test of it, so it takes their place.
 fn add(edit probes: List<Probe>, take probe: Probe) {
   column = probe.column
-  if probes.any(other => other.column == column and other.test is none) { return }
-  if probe.test is none or probes.count(other => other.column == column) >= most_tests {
+  if probes.any(other => other.column == column and other.reads is :value) { return }
+  if probe.reads is :value or probes.count(other => other.column == column) >= most_tests {
     probes.retain(other => other.column != column)
-    probe.test = none
+    probe.reads = :value
   }
 
   probes.push(probe)
