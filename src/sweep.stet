@@ -38,10 +38,11 @@ pub fn smallest_change(plan: Plan, trail: Trail, step: Size, changes: Changes) -
   let_past = spans.depths(input.map(swept => swept.alive[0]), changes.count())
   ranked = List.filled_by(changes.count(), at => Size(at)).sorted_by(at => let_past[at])
   (turns, totals) = turns_of(input, ranked)
+  is_each_costly = multiplies_winners(plan, step)
   var course = Course.new(plan, trail, step + 1), tried = 0
   while tried < ranked.size {
     limit = growth * totals[tried]
-    most = if joins_winners(plan, step) { change_growth * tried + 1 } else { ranked.size }
+    most = if is_each_costly { change_growth * tried + 1 } else { ranked.size }
     tried = min(totals.partition_point(total => total <= limit), most)
     var rows = List<Swept>()
     for at, swept in input {
@@ -55,12 +56,16 @@ pub fn smallest_change(plan: Plan, trail: Trail, step: Size, changes: Changes) -
   none
 }
 
-// Whether duplicates are removed after this step, and the rows that are kept then get partners.
-// Each change may keep different rows, so a sweep can make more pairs than any one run does.
-fn joins_winners(plan: Plan, step: Size) -> Bool {
+// Whether duplicates are removed after this step, and a row that's kept may then get many partners.
+// Each change may keep different rows, so a sweep can make far more pairs than any one run does.
+fn multiplies_winners(plan: Plan, step: Size) -> Bool {
   later = plan.stages[step..]
   removal = later.find_where(stage => stage.action is :deduplicate(_, _)) else return false
-  later[removal..].any(stage => stage.action.adds_partners())
+  later[removal..].any(stage => {
+    stage.action is :join(lookup)
+      and lookup.kind != :anti
+      and lookup.index.any((_, records) => records.size > change_growth)
+  })
 }
 
 // A row's turn is the place, among the ranked changes, of the first that lets it past. Returns each
