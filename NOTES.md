@@ -1,5 +1,5 @@
 # Open questions
-- What should be offered when rounding a bound loses the row? The looser filter can admit a duplicate that replaces it. The ticket on rounding says to round every moved bound, but rule 4 says that what's offered has to work. For now that bound is offered unrounded, and the answer doesn't say why. A finer unit might be more use.
+- Is rule 14's exception acceptable? The ticket on five faults asks for none. But where each change keeps a different duplicate, and later steps tell its many partners apart, the changes are really different runs. No way is known to rule them all out for the cost of one, and a question may not be cut short. For now it takes as long as it needs.
 
 # Rules that always hold
 1. A row that's in the output is reported as present, and a row that isn't never is.
@@ -61,3 +61,6 @@
 - A unit has to be a number, so the text "10" is refused. A column that only a `filter_any` or an overwrite's condition reads is refused too.
 - A bad pipeline or description is refused before a bad rounding. Of a rounding's bad columns the first is named, and if its unit is bad too, the refusal is about the column.
 - If a set's rounded bounds together lose the row, they're rounded one at a time in step order, and any that would lose it is left unrounded.
+- A bound whose rounding would lose the row is offered exact, and the answer doesn't say why.
+- A count in the words has commas, as in "2,000 rows that fit the description".
+- A step's 200 bytes don't include "steps[N], " or the colon. A "Lost at" heading doesn't count as a route's naming it, so the first route still writes it out.
