@@ -1,6 +1,3 @@
-# Open questions
-- Is rule 14's exception acceptable? The ticket on five faults asks for none. But where each change keeps a different duplicate, and later steps tell its many partners apart, the changes are really different runs. No way is known to rule them all out for the cost of one, and a question may not be cut short. For now it takes as long as it needs.
-
 # Rules that always hold
 1. A row that's in the output is reported as present, and a row that isn't never is.
 2. A step is blamed only if it really receives the candidate, and passes on nothing from it that could still become the described row.
@@ -19,48 +16,42 @@
 15. Asking in full costs the ordinary question and a few more runs, except in the cases that README.md lists.
 
 # Other rules
-- The records that "could have produced" the row are those of the first table that fit the description once it's carried back through the steps, join keys included. If there are none, it's the records of any table that hold their own table's part of it, since a broken link between them is then the likely cause.
-- Each change just lets one lost candidate past one filter. Of those that produce the row, the "smallest" lets the fewest extra rows past that filter.
-- If two filters stop the same row, the first is blamed, and there's no suggestion for it. Asking in full lists the second as an obstacle, which isn't one of the answer's losses.
-- A row that's removed as a duplicate counts as overwritten, so that step can be blamed, as well as one that overwrites a column.
-- A change that only helps indirectly isn't offered, as when admitting an unrelated row would push out the duplicate that replaced the candidate.
-- No question is cut short, however costly, and there's no "gave up" answer.
+## Values and tables
 - Values of different kinds are never equal and have no order, so 7 doesn't match or join with "7". Text is compared byte by byte, with its case and spaces. False comes before true.
-- A filter treats null as an ordinary value, unlike SQL: `not_equals(1)` passes it. No bound on a number or a text does.
-- A join key with a null matches nothing, but nulls are the same key when duplicates are removed.
-- A join or a rename that would give two columns one name is refused, and never overwrites silently.
+- A filter treats null as an ordinary value, unlike SQL: `not_equals(1)` passes it, though no bound on a number or a text does. A join key with a null matches nothing, but nulls are the same key when duplicates are removed.
 - An empty CSV cell is null. So is a field that a JSON record lacks, and a new column where its overwrite doesn't apply.
 - A blank line after a CSV's header is a record with a null if there's one column, even at the end. Otherwise it's skipped.
 - In JSON records, half a surrogate pair is read as U+FFFD. A number's exponent stops at 2^56.
 - An empty description is met by any row.
-- A row is a candidate if it would become the described one had each filter, anti join, duplicate and overwrite gone its way, or had a left join found nothing. So an overwrite can be blamed for not happening.
-- A joined table's record is a candidate of its own if it can supply the whole description, and gives more than the key.
-- A row that's given a described value by an overwrite with a condition, or by a left join's nulls, holds that part of the description from then on, so it can be a partial match.
-- A fixed value, written by an overwrite with no condition, doesn't make a row a partial match, even after a rename or a copy with no condition. It doesn't stop one either, so a record that already had that value still counts.
-- A joined record's key is its own value. So if a fixed value is described and used as a join's key, the rows that find a partner can be partial matches.
-- A no-source answer lists an overwrite even if a later one always replaces its value. It doesn't list one whose column only had the described name before being dropped or renamed, or that only feeds a join's key.
+
+## Losses
+- Only the first step that stops a candidate is blamed, so if two filters stop the same row, there's no suggestion for it. A removal of duplicates can be blamed, and so can an overwrite that doesn't happen.
+- A joined table's record is a candidate of its own if it can supply the whole description, and gives more than the key. An anti join's table is never searched, and its records are never candidates.
+- Losses are listed by step, and then in row order, with a joined table's records last. A record that a join makes into several rows has a loss for each of them that's a candidate. A table that's joined with itself can have one record reported twice at that step: as a row, and as a joined record.
+
+## Partial matches and no source
+- A row holds a described value of its own, and so can be a partial match, if its record had it, or if an overwrite with a condition, a left join's nulls or a partner's key gave it. A fixed value, written by an overwrite with no condition, doesn't count even after a rename or a copy with no condition, but it doesn't cancel one that does.
 - If a join's key pairs one of the row's columns with several of the table's, a described value is only looked for in the last of them.
-- An anti join's table is never searched, and its records are never candidates.
-- A table that's joined with itself can have one record reported twice at that step: as a row, and as a joined record.
-- A record that a join makes into several rows has a loss for each of them that's a candidate.
-- Losses are listed by step, and then in row order, with a joined table's records last.
-- Each blamed simple filter gets at most one suggestion, and those with the fewest other rows come first, and then by step. `filter_any` gets none.
-- The counts of a suggestion or a set compare rows by their values, so a new row that displaces an identical one isn't counted.
-- A bound moves to the candidate's own value, unless it's rounded. A value that no bound or list can admit, such as a null age, turns the filter into a `filter_any` with that exception.
-- Between changes that let equally many rows past, a bound comes before an exception, and an earlier candidate's exception before a later one's.
-- Once a join has split a route, the other joined rows are treated as usual. They can replace the route's row as a duplicate, and they aren't let past its later obstacles.
-- In a route's imagined run, a row that's let past can push out other rows as duplicates, and an overwrite that goes the other way can bring some back. Later obstacles take account of that.
+- A no-source answer lists an overwrite even if a later one always replaces its value. It doesn't list one whose column only had the described name before being dropped or renamed, or that only feeds a join's key.
+
+## Suggestions and sets
+- The smallest change is the one that lets the fewest extra rows past its filter. In a tie, a bound comes before an exception, and an earlier candidate's exception before a later one's. Suggestions with equally many other rows are listed by step.
+- A change that only helps indirectly isn't offered, as when admitting an unrelated row would push out the duplicate that replaced the candidate.
+- A value that no bound or list can admit, such as a null age, turns the filter into a `filter_any` with that exception. A `filter_any` gets no suggestion.
+- The counts compare rows by their values, so a new row that displaces an identical one isn't counted.
+- A set works if its rerun has any described row, even one from another route. Sets that change equally many filters are compared by their extra rows alone, even if they change different filters.
+- A route that one simple filter stops counts as stopped by simple filters alone. So if its change fails, the reason given is the duplicate.
+
+## Routes
+- In an imagined run, a row that's let past can push out other rows as duplicates, and an overwrite that goes the other way can bring some back. Once a join has split a route, the other joined rows are treated as usual, so they can replace the route's row and aren't let past its later obstacles.
 - An overwrite with no condition goes the other way by not happening, so a column that it adds is null.
 - A row that's really lost at an inner or left join has a route, with that one obstacle. A route that ends at a join has the sources that the join would receive.
-- A set works if its rerun has any described row, even one from another route.
-- Sets that change equally many filters are compared by their extra rows alone, even if they change different filters.
-- A route that one simple filter stops counts as stopped by simple filters alone. So if its change fails, the reason given is the duplicate.
-- Partial matches have no routes.
+
+## Rounding
 - A rounding applies to every simple filter that reads a column of that name, even if a rename has given the name to other data.
 - A change that only turns `above` into `at_least`, or `below` into `at_most`, counts as moving the bound, so it's rounded. The old bound beside an exception isn't.
-- A unit has to be a number, so the text "10" is refused. A column that only a `filter_any` or an overwrite's condition reads is refused too.
-- A bad pipeline or description is refused before a bad rounding. Of a rounding's bad columns the first is named, and if its unit is bad too, the refusal is about the column.
-- If a set's rounded bounds together lose the row, they're rounded one at a time in step order, and any that would lose it is left unrounded.
-- A bound whose rounding would lose the row is offered exact, and the answer doesn't say why.
-- A count in the words has commas, as in "2,000 rows that fit the description".
+- A unit has to be a number, so the text "10" is refused. A bad pipeline or description is refused before a bad rounding. Of a rounding's bad columns the first is named, and if its unit is bad too, the refusal is about the column.
+
+## Words
+- A count has commas, as in "2,000 rows that fit the description".
 - A step's 200 bytes don't include "steps[N], " or the colon. A "Lost at" heading doesn't count as a route's naming it, so the first route still writes it out.

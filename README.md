@@ -126,7 +126,7 @@ Change steps[0] to filter spend >= 80:
 ```
 The suggestions or the set are chosen as usual. Then each number bound that they move on one of those columns is rounded to a multiple of its unit, down for a lower bound and up for an upper one. The counts are for the rounded change, and they order the suggestions. Text bounds, lists, exceptions, other filters, losses and routes stay as they are.
 
-**A bound is left unrounded if rounding it would lose the row.** That happens when the looser filter admits a duplicate that replaces it, and no finer unit is tried. If a set's rounded bounds do that together, they're rounded one at a time in step order, and each rounding is kept if the row is still produced.
+**A bound is left unrounded if rounding it would lose the row.** That happens when the looser filter admits a duplicate that replaces it, and no finer unit is tried. The answer doesn't say that this has happened. If a set's rounded bounds do that together, they're rounded one at a time in step order, and each rounding is kept if the row is still produced.
 
 A question fails with `:bad_unit(column)` if a unit isn't a power of ten, and with `:not_filtered(column)` if no simple filter reads the column, even when the row is present.
 
@@ -147,7 +147,7 @@ A `Table` comes from `Table.from_csv`, `from_json`, `of_records` or `new`. A val
 
 The tests are `equals`, `not_equals`, `one_of`, `none_of`, `at_least`, `above`, `at_most`, `below`, `contains` and `starts_with`. There are no steps for totals, unions or computed values.
 
-Everything is held in memory. With a million records and six steps, a question takes 1 to 10 seconds, depending on the question and the machine, and the process needs about 2 GB. Five things can cost much more:
+Everything is held in memory, and no question is cut short, however costly. With a million records and six steps, a question takes 1 to 10 seconds, depending on the question and the machine, and the process needs about 2 GB. Five things can cost much more:
 - A suggestion is rerun in full, so a change that admits many rows costs as much as that larger pipeline does.
 - Ruling out the changes that don't work can take as long as a run without the filter. That matters if the filter guards a many-to-many join.
 - The one exception to those two is when changes fail, and a duplicate removal keeps a different row under each of them, which is then joined to many partners. If later steps tell those partners apart, as a join or a removal does whose key has one of their columns, each such change can take the time and memory of a run.
