@@ -2,7 +2,7 @@ import json
 import whynot {
   Condition, Deduplicate, Join, Pipeline, Problem, Record, Step, TableProblem, Test, int,
 }
-import ./shop { customers, deduplicate, filter, join, orders, overwrite, shop }
+import ../helpers/shop { customers, deduplicate, filter, join, orders, overwrite, shop }
 
 fn words(pipeline: Pipeline, expected: Str) -> Text {
   whynot.explain(shop(), pipeline, json.decode<Record>(expected)).describe(pipeline)

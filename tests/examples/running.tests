@@ -1,5 +1,5 @@
 import whynot { Condition, Join, Pipeline, Problem, Step, int }
-import ./shop { customers, deduplicate, filter, join, orders, overwrite, shop }
+import ../helpers/shop { customers, deduplicate, filter, join, orders, overwrite, shop }
 
 // The output's header and rows, with a semicolon between each.
 fn output(pipeline: Pipeline) -> Text {

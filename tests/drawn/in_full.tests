@@ -1,8 +1,10 @@
+// Compares the routes and sets of random questions with the models'.
+
 import random
 import whynot { Answer, ChangeSet, Condition, Loss, Pipeline, Report, Route, Step, Table }
-import ./imagining
-import ./model { Line, is_described, lines_before, without }
-import ./questions { Question }
+import ../models/routes_model
+import ../models/model { Line, is_described, lines_before, without }
+import ../helpers/questions { Question }
 
 fn questions_from(seed: u64) -> List<Question> {
   var rng = random.new(seed)
@@ -29,14 +31,14 @@ test "asking in full gives the ordinary answer, and only adds to a lost one" (se
 test "the routes are those that the model finds by making each imagined run" (seed: u64) {
   for asked in questions_from(seed) {
     :lost(report) = in_full(asked) else continue
-    expect report.routes == imagining.routes(asked)
+    expect report.routes == routes_model.routes(asked)
   }
 }
 
 test "the routes are the model's when joins and the removal of duplicates take turns" (seed: u64) {
   var rng = random.new(seed)
   asked = questions.with_partners(edit rng)
-  if in_full(asked) is :lost(report) { expect report.routes == imagining.routes(asked) }
+  if in_full(asked) is :lost(report) { expect report.routes == routes_model.routes(asked) }
 }
 
 test "let past its first few obstacles, a row is lost at the next, or else is in the output" (
@@ -53,10 +55,10 @@ test "let past its first few obstacles, a row is lost at the next, or else is in
 
 fn check_route(asked: Question, route: Route) {
   for lifted, obstacle in route.obstacles {
-    lines = imagining.lines_before(asked, route.obstacles[..lifted], obstacle.step)
+    lines = routes_model.lines_before(asked, route.obstacles[..lifted], obstacle.step)
     at = lines.find(Line { record: obstacle.row, sources: obstacle.sources })
       else panic("never received")
-    expect imagining.onward(asked, obstacle.step, lines, at).is_empty()
+    expect routes_model.onward(asked, obstacle.step, lines, at).is_empty()
     expect route.sources.first_items(obstacle.sources.size) == obstacle.sources
   }
 
@@ -64,7 +66,7 @@ fn check_route(asked: Question, route: Route) {
   if asked.pipeline.steps[last.step] is :join(join) and join.kind != :anti {
     expect not route.reaches_output and route.sources == last.sources
   } else {
-    output = imagining.lines_before(asked, route.obstacles, asked.pipeline.steps.size)
+    output = routes_model.lines_before(asked, route.obstacles, asked.pipeline.steps.size)
     expect route.reaches_output and output.any(line => {
       line.sources == route.sources and is_described(line.record, asked.expected)
     })
@@ -89,7 +91,7 @@ fn check_set(asked: Question) {
     return
   }
 
-  filtered = imagining.routes(asked)
+  filtered = routes_model.routes(asked)
     .filter(route => route.obstacles.all(loss => asked.pipeline.steps[loss.step] is :filter(_)))
   working = filtered.filter(route => {
     model.output(asked.sources, changed_for(asked, route))

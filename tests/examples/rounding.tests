@@ -2,8 +2,8 @@ import json
 import whynot {
   Answer, Condition, Pipeline, Problem, Record, Report, Rounding, Step, Table, Tables, Value, int,
 }
-import ./export { at_least }
-import ./shop { customers, deduplicate, filter, overwrite }
+import ../helpers/export { at_least }
+import ../helpers/shop { customers, deduplicate, filter, overwrite }
 
 fn tables() -> Tables {
   people = """

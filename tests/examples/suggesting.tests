@@ -1,6 +1,6 @@
 import json
 import whynot { Condition, Pipeline, Record, Step, Suggestion, Table, Tables, int }
-import ./shop { customers, deduplicate, filter, join, orders, shop }
+import ../helpers/shop { customers, deduplicate, filter, join, orders, shop }
 
 fn suggestions(pipeline: Pipeline, expected: Str, sources: Tables = shop()) -> List<Suggestion> {
   answer = whynot.explain(sources, pipeline, json.decode<Record>(expected))

@@ -1,8 +1,10 @@
+// Reads the words of the answers to random questions.
+
 import json
 import random
 import whynot { Answer, Loss, Pipeline, Record, Report, Table }
-import ./model { is_described, without }
-import ./questions { Question }
+import ../models/model { is_described, without }
+import ../helpers/questions { Question }
 
 fn questions_from(seed: u64) -> List<Question> {
   var rng = random.new(seed)

@@ -1,9 +1,13 @@
+// Compares the answers to random questions with the models'.
+
 import random
 import whynot { Answer, Condition, Conflict, Loss, Pipeline, Record, Search, Source, Step }
-import ./model { Line, children, could_become, is_described, letting_in, lines_before, without }
-import ./origins
-import ./questions { Question, question }
-import ./shop
+import ../models/model {
+  Line, children, could_become, is_described, letting_in, lines_before, without,
+}
+import ../models/origins
+import ../helpers/questions { Question, question }
+import ../helpers/shop
 
 // Each seed makes several questions, since any one kind of answer is fairly rare.
 fn questions_from(seed: u64) -> List<Question> {

@@ -1,7 +1,7 @@
 import json
 import whynot { Condition, Pipeline, Record, Report, Route, Source, Table, Tables, int }
-import ./export { active, at_least, big_spenders, in_full, join_orders, mailable, tables }
-import ./shop { deduplicate, filter, join, overwrite }
+import ../helpers/export { active, at_least, big_spenders, in_full, join_orders, mailable, tables }
+import ../helpers/shop { deduplicate, filter, join, overwrite }
 
 fn routes(report: Report) -> List<Route> { report.routes else panic("it was asked in full") }
 

@@ -2,7 +2,7 @@ import json
 import whynot {
   Answer, Clues, Condition, Join, Loss, Pipeline, Problem, Reason, Record, Search, Source, int,
 }
-import ./shop { customers, deduplicate, filter, join, orders, overwrite, shop }
+import ../helpers/shop { customers, deduplicate, filter, join, orders, overwrite, shop }
 
 fn ask(pipeline: Pipeline, expected: Str) -> Answer {
   whynot.explain(shop(), pipeline, json.decode<Record>(expected))

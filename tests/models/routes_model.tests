@@ -3,7 +3,7 @@
 
 import whynot { Loss, Reason, Route, Source, Step }
 import ./model { Line, children, could_become }
-import ./questions { Question }
+import ../helpers/questions { Question }
 
 // Returns the rows that a step receives, if each of these obstacles lets its row past.
 pub fn lines_before(asked: Question, lifted: [Loss], position: Int) -> List<Line> {

@@ -1,7 +1,7 @@
 import json
 import whynot { Condition, Deduplicate, Record, Step, Table, Tables, int }
-import ./export { active, at_least, big_spenders, join_orders, mailable, tables }
-import ./shop { deduplicate, filter, join, overwrite }
+import ../helpers/export { active, at_least, big_spenders, join_orders, mailable, tables }
+import ../helpers/shop { deduplicate, filter, join, overwrite }
 
 fn words(later: [Step], expected: Str) -> Text {
   pipeline = big_spenders(later)

@@ -1,30 +1,17 @@
-// Rounds the answers to random questions by a slow model. Other tests check the unrounded answers.
+// A slow, plain account of what a rounding does to an answer.
 
-import random { Rng }
-import whynot {
-  Answer, ChangeSet, Condition, Pipeline, Replacement, Rounding, Step, Suggestion, Test, Value,
-}
+import whynot { Answer, ChangeSet, Condition, Replacement, Rounding, Step, Suggestion, Test, Value }
+import ../helpers/questions { Question }
 import ./model { is_described, without }
-import ./questions { Question }
 
 // The numbers that are drawn have at most two places, so the model counts in hundredths.
-fn of_hundredths(count: Int) -> Value { whynot.number("{count}e-2") else panic("it's a number") }
+pub fn of_hundredths(count: Int) -> Value {
+  whynot.number("{count}e-2") else panic("it's a number")
+}
 
 fn hundredths(value: Value) -> Int? {
   :number(exact) = value else return none
   ((try exact.float()) * 100.0).round().to_int()
-}
-
-// Gives most of the filtered columns a unit from 0.01 to 100.
-fn some_rounding(edit rng: Rng, pipeline: Pipeline) -> Rounding {
-  var rounding = Rounding()
-  for step in pipeline.steps {
-    if step is :filter(condition) and rng.below(5) > 0 {
-      rounding[condition.column] = of_hundredths([1, 10, 100, 1000, 1000, 10_000][rng.below(6)])
-    }
-  }
-
-  rounding
 }
 
 // Walks from the bound to the first multiple of the unit.
@@ -73,7 +60,7 @@ fn rounded_set(asked: Question, smallest: [Replacement], rounding: Rounding) -> 
   counted(asked, kept)
 }
 
-fn rounded_answer(asked: Question, take answer: Answer, rounding: Rounding) -> Answer {
+pub fn rounded_answer(asked: Question, take answer: Answer, rounding: Rounding) -> Answer {
   if edit answer is :lost(report) {
     for edit one in report.suggestions {
       alone = Replacement { step: one.step, replacement: one.replacement }
@@ -88,33 +75,4 @@ fn rounded_answer(asked: Question, take answer: Answer, rounding: Rounding) -> A
   }
 
   answer
-}
-
-fn check(edit rng: Rng, asked: Question) {
-  Question { sources, pipeline, expected } = asked
-  rounding = some_rounding(edit rng, pipeline)
-  expect whynot.explain(sources, pipeline, expected, rounding)
-    == rounded_answer(asked, whynot.explain(sources, pipeline, expected), rounding)
-  expect whynot.explain_in_full(sources, pipeline, expected, rounding)
-    == rounded_answer(asked, whynot.explain_in_full(sources, pipeline, expected), rounding)
-}
-
-test "a rounding changes just the moved bounds, their counts and the suggestions' order" (
-  seed: u64,
-) {
-  var rng = random.new(seed)
-  for _ in 0..5 {
-    for asked in [questions.question(edit rng), questions.with_obstacles(edit rng)] {
-      check(edit rng, asked)
-    }
-  }
-}
-
-test "rounded changes are right when the rows that they admit displace each other" (seed: u64) {
-  var rng = random.new(seed)
-  for _ in 0..4 {
-    for asked in [questions.with_duplicates(edit rng), questions.with_many_sets(edit rng)] {
-      check(edit rng, asked)
-    }
-  }
 }
