@@ -2,12 +2,12 @@
 
 import random
 import whynot { Answer, Condition, Conflict, Loss, Pipeline, Record, Search, Source, Step }
+import ../helpers/questions { Question, question }
+import ../helpers/writing
 import ../models/model {
   Line, children, could_become, is_described, letting_in, lines_before, without,
 }
 import ../models/origins
-import ../helpers/questions { Question, question }
-import ../helpers/shop
 
 // Each seed makes several questions, since any one kind of answer is fairly rare.
 fn questions_from(seed: u64) -> List<Question> {
@@ -268,7 +268,7 @@ test "describing a column that's the same in every row never hides that there's 
         if edit step is :select(names) { names.push("fixed") }
       }
 
-      pipeline.steps.insert(position, shop.overwrite("fixed", :value(:text("UK"))))
+      pipeline.steps.insert(position, writing.overwrite("fixed", :value(:text("UK"))))
       expected["fixed"] = :text("UK")
       expect whynot.explain(asked.sources, pipeline, expected) is :no_source(_)
     }

@@ -2,9 +2,10 @@
 
 import random
 import whynot { Answer, ChangeSet, Condition, Loss, Pipeline, Report, Route, Step, Table }
-import ../models/routes_model
-import ../models/model { Line, is_described, lines_before, without }
 import ../helpers/questions { Question }
+import ../helpers/reports { report_of, routes_of }
+import ../models/model { Line, is_described, lines_before, without }
+import ../models/routes_model
 
 fn questions_from(seed: u64) -> List<Question> {
   var rng = random.new(seed)
@@ -46,7 +47,7 @@ test "let past its first few obstacles, a row is lost at the next, or else is in
 ) {
   for asked in questions_from(seed) {
     :lost(report) = in_full(asked) else continue
-    for route in report.routes else panic("it was asked in full") {
+    for route in routes_of(report) {
       expect report.losses.has(route.obstacles[0])
       check_route(asked, route)
     }
@@ -150,8 +151,7 @@ fn extra_rows(asked: Question, route: Route) -> List<Int> {
 fn suggested_for(asked: Question, loss: Loss) -> Step {
   alone = Pipeline { from: "t", steps: [asked.pipeline.steps[loss.step]] }
   answer = whynot.explain(Map.of_pairs([("t", Table.of_records([loss.row]))]), alone, loss.row)
-  :lost(report) = answer else panic("the filter stops the row")
-  report.suggestions[0].replacement
+  report_of(answer).suggestions[0].replacement
 }
 
 // With the route's changes made, the first step that leaves nothing of its row removes duplicates.

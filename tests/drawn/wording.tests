@@ -3,8 +3,9 @@
 import json
 import random
 import whynot { Answer, Loss, Pipeline, Record, Report, Table }
-import ../models/model { is_described, without }
 import ../helpers/questions { Question }
+import ../helpers/reports { routes_of }
+import ../models/model { is_described, without }
 
 fn questions_from(seed: u64) -> List<Question> {
   var rng = random.new(seed)
@@ -70,7 +71,7 @@ test "the routes write out a long step once and a short one always, and headings
     answer = whynot.explain_in_full(asked.sources, asked.pipeline, asked.expected)
     :lost(report) = answer else continue
     var later = List<Text>()
-    for route in report.routes else panic("it was asked in full") {
+    for route in routes_of(report) {
       for loss in route.obstacles[1..] {
         own = words_for(loss, asked.pipeline)
         whole = "      steps[{loss.step}], {own}:"

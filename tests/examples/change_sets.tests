@@ -1,7 +1,7 @@
 import json
 import whynot { ChangeSet, Condition, Pipeline, Record, Replacement, Step, Table, Tables, int }
-import ../helpers/export { active, at_least, big_spenders, in_full, join_orders, mailable, tables }
-import ../helpers/shop { deduplicate, filter }
+import ../helpers/export { active, big_spenders, in_full, join_orders, mailable, tables }
+import ../helpers/writing { at_least, deduplicate, filter }
 
 fn offered(pipeline: Pipeline, expected: Str, sources: Tables = tables()) -> ChangeSet {
   report = in_full(pipeline, expected, sources)

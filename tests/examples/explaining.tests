@@ -2,15 +2,16 @@ import json
 import whynot {
   Answer, Clues, Condition, Join, Loss, Pipeline, Problem, Reason, Record, Search, Source, int,
 }
-import ../helpers/shop { customers, deduplicate, filter, join, orders, overwrite, shop }
+import ../helpers/reports { report_of }
+import ../helpers/shop { shop }
+import ../helpers/writing { customers, deduplicate, filter, join, orders, overwrite }
 
 fn ask(pipeline: Pipeline, expected: Str) -> Answer {
   whynot.explain(shop(), pipeline, json.decode<Record>(expected))
 }
 
 fn losses(pipeline: Pipeline, expected: Str) -> List<Loss> {
-  :lost(report) = ask(pipeline, expected) else panic("the row should be lost")
-  report.losses
+  report_of(ask(pipeline, expected)).losses
 }
 
 // Each loss's step, first source and reason.

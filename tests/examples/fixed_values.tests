@@ -2,7 +2,7 @@
 
 import json
 import whynot { Answer, Condition, Record, Step, Table, Tables, int }
-import ../helpers/shop { customers, join, overwrite }
+import ../helpers/writing { customers, join, overwrite }
 
 fn sources() -> Tables {
   people = "id,name,spend,town\n1,Ann,250,York\n2,Bo,80,Bath\n3,Cy,120,York\n"

@@ -2,8 +2,8 @@ import json
 import whynot {
   Answer, Condition, Pipeline, Problem, Record, Report, Rounding, Step, Table, Tables, Value, int,
 }
-import ../helpers/export { at_least }
-import ../helpers/shop { customers, deduplicate, filter, overwrite }
+import ../helpers/reports { report_of }
+import ../helpers/writing { at_least, at_most, customers, deduplicate, filter, overwrite }
 
 fn tables() -> Tables {
   people = """
@@ -22,19 +22,12 @@ fn tables() -> Tables {
 
 fn number(written: Str) -> Value { whynot.number(written) else panic("it's a number") }
 
-fn at_most(column: Str, bound: Int) -> Step { filter(column, :at_most(int(bound))) }
-
 fn spend_from(bound: Str) -> Step { filter("spend", :at_least(number(bound))) }
 
 fn named(name: Str) -> Record { Map.of_pairs([("name", :text(name))]) }
 
 fn ask(steps: [Step], expected: Record, rounding: Str) -> Answer {
   whynot.explain(tables(), customers(steps), expected, json.decode<Rounding>(rounding))
-}
-
-fn report_of(take answer: Answer) -> Report {
-  :lost(report) = answer else panic("the row should be lost")
-  report
 }
 
 // Each suggestion's replacement, and then its expected, other and displaced rows.

@@ -1,13 +1,12 @@
 import json
 import whynot { Condition, Pipeline, Record, Report, Route, Source, Table, Tables, int }
-import ../helpers/export { active, at_least, big_spenders, in_full, join_orders, mailable, tables }
-import ../helpers/shop { deduplicate, filter, join, overwrite }
-
-fn routes(report: Report) -> List<Route> { report.routes else panic("it was asked in full") }
+import ../helpers/export { active, big_spenders, in_full, join_orders, mailable, tables }
+import ../helpers/reports { routes_of }
+import ../helpers/writing { at_least, deduplicate, filter, join, overwrite }
 
 // Each route's steps, its last sources, and whether it reaches the output.
 fn outline(report: Report) -> List<Text> {
-  routes(report).map(route => {
+  routes_of(report).map(route => {
     steps = route.obstacles.map(loss => "{loss.step}").join(" ")
     sources = route.sources.map(source => "{source.table}[{source.record}]").join(" ")
     "{steps}: {sources}{if route.reaches_output { "" } else { ", ended" }}"
@@ -19,7 +18,7 @@ fn source(table: Str, record: Size) -> Source { Source { table, record } }
 test "a row that two filters stop has both as obstacles" {
   bo = in_full(big_spenders([active()]), `{"name": "Bo"}`)
   expect outline(bo) == ["0 1: customers[1]"]
-  expect routes(bo)[0].obstacles == [bo.losses[0], whynot.Loss { ..bo.losses[0], step: 1 }]
+  expect routes_of(bo)[0].obstacles == [bo.losses[0], whynot.Loss { ..bo.losses[0], step: 1 }]
   cy = in_full(big_spenders([active()]), `{"name": "Cy"}`)
   expect outline(cy) == ["0: customers[2]"]
   expect cy.suggestions.map(it => it.replacement) == [at_least("spend", 90)]
@@ -59,7 +58,7 @@ test "a join splits a route, or ends it" {
   expect outline(bo) == ["0 2: customers[1] orders[1]", "0 2: customers[1] orders[2]"]
   di = in_full(pipeline, `{"name": "Di"}`)
   expect outline(di) == ["0 1: customers[3], ended"]
-  expect routes(di)[0].obstacles[1].reason == :no_partner(Map.of_pairs([("id", int(4))]))
+  expect routes_of(di)[0].obstacles[1].reason == :no_partner(Map.of_pairs([("id", int(4))]))
 }
 
 test "a left join goes on with its nulls, unless the description needs something else" {
@@ -71,7 +70,7 @@ test "a left join goes on with its nulls, unless the description needs something
 test "later steps see the value that the row keeps when it's let past an overwrite" {
   report = in_full(big_spenders(mailable()), `{"name": "Bo", "email": "b@x"}`)
   expect outline(report) == ["0 1 2 4: customers[1]"]
-  expect routes(report)[0].obstacles.map(loss => loss.reason) == [
+  expect routes_of(report)[0].obstacles.map(loss => loss.reason) == [
     :filtered,
     :excluded_by(source("optout", 0)),
     :overwritten("email", :text("b@x"), :text("?")),
@@ -84,7 +83,7 @@ test "a row can be replaced by another that the same join makes from it" {
   first = in_full(pipeline, `{"order": 11}`)
   expect first.losses.map(loss => loss.sources) == [[source("customers", 1)], [source("orders", 1)]]
   expect outline(first) == ["0 2: customers[1] orders[1]"]
-  expect routes(first)[0].obstacles[1].reason
+  expect routes_of(first)[0].obstacles[1].reason
     == :replaced_by([source("customers", 1), source("orders", 2)])
   last = in_full(pipeline, `{"order": 12}`)
   expect outline(last) == ["0: customers[1] orders[2]"]
@@ -119,13 +118,13 @@ test "a rival that the overwritten row pushed out comes back" {
   sources = people("name,a,b\nBo,x,y\nCy,z,y\n")
   report = in_full(Pipeline { from: "t", steps }, `{"a": "x"}`, sources)
   expect outline(report) == ["0 2: t[0]"]
-  expect routes(report)[0].obstacles[1].reason == :replaced_by([source("t", 1)])
+  expect routes_of(report)[0].obstacles[1].reason == :replaced_by([source("t", 1)])
 }
 
 test "a route can be sent alone, as it is in an answer" {
   report = in_full(big_spenders([active()]), `{"name": "Bo"}`)
-  route = json.encode(routes(report)[0])
+  route = json.encode(routes_of(report)[0])
   expect route.ends_with(`"sources":[{"table":"customers","record":1}],"reaches_output":true}`)
   expect json.encode(whynot.Answer.lost(report)).contains(`"routes":[` + route + "]")
-  expect json.decode<Route>(route) == routes(report)[0]
+  expect json.decode<Route>(route) == routes_of(report)[0]
 }

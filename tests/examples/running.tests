@@ -1,5 +1,6 @@
 import whynot { Condition, Join, Pipeline, Problem, Step, int }
-import ../helpers/shop { customers, deduplicate, filter, join, orders, overwrite, shop }
+import ../helpers/shop { shop }
+import ../helpers/writing { customers, deduplicate, filter, join, orders, overwrite }
 
 // The output's header and rows, with a semicolon between each.
 fn output(pipeline: Pipeline) -> Text {

@@ -1,11 +1,11 @@
 import json
 import whynot { Condition, Pipeline, Record, Step, Suggestion, Table, Tables, int }
-import ../helpers/shop { customers, deduplicate, filter, join, orders, shop }
+import ../helpers/reports { report_of }
+import ../helpers/shop { shop }
+import ../helpers/writing { customers, deduplicate, filter, join, orders }
 
 fn suggestions(pipeline: Pipeline, expected: Str, sources: Tables = shop()) -> List<Suggestion> {
-  answer = whynot.explain(sources, pipeline, json.decode<Record>(expected))
-  :lost(report) = answer else panic("the row should be lost")
-  report.suggestions
+  report_of(whynot.explain(sources, pipeline, json.decode<Record>(expected))).suggestions
 }
 
 // Each suggestion's expected, other and displaced rows.

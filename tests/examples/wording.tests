@@ -2,7 +2,9 @@ import json
 import whynot {
   Condition, Deduplicate, Join, Pipeline, Problem, Record, Step, TableProblem, Test, int,
 }
-import ../helpers/shop { customers, deduplicate, filter, join, orders, overwrite, shop }
+import ../helpers/reports { report_of }
+import ../helpers/shop { shop }
+import ../helpers/writing { customers, deduplicate, filter, join, orders, overwrite }
 
 fn words(pipeline: Pipeline, expected: Str) -> Text {
   whynot.explain(shop(), pipeline, json.decode<Record>(expected)).describe(pipeline)
@@ -130,7 +132,7 @@ test "a loss and a suggestion can each be sent alone, as they are in an answer" 
     Map.of_pairs([("customers", whynot.Table.from_csv(people, numbers: ["id", "spend"]))])
   pipeline = customers([filter("spend", :at_least(int(100)))])
   answer = whynot.explain(sources, pipeline, json.decode<Record>(`{"name": "Bo"}`))
-  :lost(report) = answer else panic("Bo is filtered out")
+  report = report_of(answer)
   loss = json.encode(report.losses[0])
   suggestion = json.encode(report.suggestions[0])
   expect json.encode(answer)

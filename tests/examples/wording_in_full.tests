@@ -1,7 +1,7 @@
 import json
 import whynot { Condition, Deduplicate, Record, Step, Table, Tables, int }
-import ../helpers/export { active, at_least, big_spenders, join_orders, mailable, tables }
-import ../helpers/shop { deduplicate, filter, join, overwrite }
+import ../helpers/export { active, big_spenders, join_orders, mailable, tables }
+import ../helpers/writing { at_least, deduplicate, filter, join, overwrite }
 
 fn words(later: [Step], expected: Str) -> Text {
   pipeline = big_spenders(later)

@@ -1,11 +1,12 @@
 // A small export in which customers meet several obstacles, for the tests of asking in full.
 
 import json
-import whynot { Condition, Pipeline, Record, Report, Step, Table, Tables, int }
-import ./shop { filter, join, overwrite }
+import whynot { Condition, Pipeline, Record, Report, Step, Table, Tables }
+import ./reports { report_of }
+import ./writing { at_least, customers, filter, join, overwrite }
 
 pub fn tables() -> Tables {
-  customers = """
+  people = """
     id,name,spend,status,email
     1,Ann,250,active,a@x
     2,Bo,80,lapsed,b@x
@@ -15,18 +16,14 @@ pub fn tables() -> Tables {
     """
   orders = "order,customer,total\n10,1,150\n11,2,50\n12,2,70\n13,3,80\n14,5,60\n"
   Map.of_pairs([
-    ("customers", Table.from_csv(customers, numbers: ["id", "spend"])),
+    ("customers", Table.from_csv(people, numbers: ["id", "spend"])),
     ("orders", Table.from_csv(orders, numbers: ["order", "customer", "total"])),
     ("optout", Table.from_csv("email\nb@x\n")),
   ])
 }
 
 // Keeps the customers who spend at least 100, and then takes these steps.
-pub fn big_spenders(later: [Step]) -> Pipeline {
-  Pipeline { from: "customers", steps: [at_least("spend", 100)] + copy later }
-}
-
-pub fn at_least(column: Str, bound: Int) -> Step { filter(column, :at_least(int(bound))) }
+pub fn big_spenders(later: [Step]) -> Pipeline { customers([at_least("spend", 100)] + copy later) }
 
 pub fn active() -> Step { filter("status", :equals(:text("active"))) }
 
@@ -44,7 +41,5 @@ pub fn mailable() -> List<Step> {
 }
 
 pub fn in_full(pipeline: Pipeline, expected: Str, sources: Tables = tables()) -> Report {
-  answer = whynot.explain_in_full(sources, pipeline, json.decode<Record>(expected))
-  :lost(report) = answer else panic("the row should be lost")
-  report
+  report_of(whynot.explain_in_full(sources, pipeline, json.decode<Record>(expected)))
 }

@@ -1,9 +1,6 @@
-// The tables that the example tests share, and short ways to write steps.
+// The tables that the example tests share.
 
-import whynot {
-  Condition, Deduplicate, Join, JoinKind, Keep, Operand, Overwrite, Pipeline, Step, Table, Tables,
-  Test,
-}
+import whynot { Table, Tables }
 
 pub fn shop() -> Tables {
   customers = """
@@ -28,22 +25,4 @@ pub fn shop() -> Tables {
     ("cities", Table.from_csv("city,region\nLeeds,West\nYork,North\nWhitby,Coast\n")),
     ("opted_out", Table.from_csv("email\nbo@example.com\n")),
   ])
-}
-
-pub fn customers(steps: [Step]) -> Pipeline { Pipeline { from: "customers", steps } }
-
-pub fn orders(steps: [Step]) -> Pipeline { Pipeline { from: "orders", steps } }
-
-pub fn filter(column: Str, test: Test) -> Step { :filter(Condition { column, test }) }
-
-pub fn join(table: Str, ours: Str, theirs: Str, kind: JoinKind = :inner) -> Step {
-  :join(Join { table, on: [(ours, theirs)], kind })
-}
-
-pub fn overwrite(column: Str, to: Operand, when: Condition? = none) -> Step {
-  :overwrite(Overwrite { column, to, when })
-}
-
-pub fn deduplicate(column: Str, keep: Keep) -> Step {
-  :deduplicate(Deduplicate { key: [column], keep })
 }

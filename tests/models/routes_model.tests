@@ -2,8 +2,8 @@
 // it calls none of the package's functions.
 
 import whynot { Loss, Reason, Route, Source, Step }
-import ./model { Line, children, could_become }
 import ../helpers/questions { Question }
+import ./model { Line, children, could_become }
 
 // Returns the rows that a step receives, if each of these obstacles lets its row past.
 pub fn lines_before(asked: Question, lifted: [Loss], position: Int) -> List<Line> {
