@@ -4,6 +4,7 @@ import random
 import whynot { Answer, Condition, Conflict, Loss, Pipeline, Record, Search, Source, Step }
 import ../helpers/questions { Question, question }
 import ../helpers/writing
+import ../models/counts_model { counts }
 import ../models/model {
   Line, children, could_become, is_described, letting_in, lines_before, without,
 }
@@ -367,13 +368,8 @@ fn check_suggestions(asked: Question) {
     others = working.map(other => lines_before(asked.sources, other, position + 1))
     expect others.min_by(other => other.size) == let_past
     expect lines_before(asked.sources, asked.pipeline, position + 1).all(line => let_past.has(line))
-
-    before = model.output(asked.sources, asked.pipeline)
-    after = model.output(asked.sources, changed)
-    added = without(after, before)
-    expect suggestion.expected_rows == added.count(row => is_described(row, asked.expected))
-    expect suggestion.other_rows == added.count(row => not is_described(row, asked.expected))
-    expect suggestion.displaced_rows == without(before, after).size
+    expect (suggestion.expected_rows, suggestion.other_rows, suggestion.displaced_rows)
+      == counts(asked, changed)
   }
 }
 

@@ -1,10 +1,13 @@
 // Compares the routes and sets of random questions with the models'.
 
 import random
-import whynot { Answer, ChangeSet, Condition, Loss, Pipeline, Report, Route, Step, Table }
+import whynot {
+  Answer, ChangeSet, Condition, Loss, Pipeline, Replacement, Report, Route, Step, Table,
+}
 import ../helpers/questions { Question }
 import ../helpers/reports { report_of, routes_of }
-import ../models/model { Line, is_described, lines_before, without }
+import ../models/counts_model { counts }
+import ../models/model { Line, is_described, lines_before }
 import ../models/routes_model
 
 fn questions_from(seed: u64) -> List<Question> {
@@ -107,21 +110,16 @@ fn check_set(asked: Question) {
     return
   }
 
-  before = model.output(asked.sources, asked.pipeline)
-  after = model.output(asked.sources, changed_for(asked, best))
-  added = without(after, before)
-  set = ChangeSet {
-    replacements: best.obstacles.map(loss => whynot.Replacement {
-      step: loss.step,
-      replacement: suggested_for(asked, loss),
-    }),
-    expected_rows: added.count(row => is_described(row, asked.expected)),
-    other_rows: added.count(row => not is_described(row, asked.expected)),
-    displaced_rows: without(before, after).size,
-  }
+  changed = changed_for(asked, best)
+  replacements = best.obstacles.map(loss => {
+    Replacement { step: loss.step, replacement: suggested_for(asked, loss) }
+  })
 
+  (expected_rows, other_rows, displaced_rows) = counts(asked, changed)
+  set = ChangeSet { replacements, expected_rows, other_rows, displaced_rows }
   expect report.change_set == set and report.no_change is none
-  expect model.output(asked.sources, set.applied_to(asked.pipeline)) == after
+  expect model.output(asked.sources, set.applied_to(asked.pipeline))
+    == model.output(asked.sources, changed)
 }
 
 fn condition_at(asked: Question, step: Size) -> Condition {

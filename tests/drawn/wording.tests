@@ -5,7 +5,7 @@ import random
 import whynot { Answer, Loss, Pipeline, Record, Report, Table }
 import ../helpers/questions { Question }
 import ../helpers/reports { routes_of }
-import ../models/model { is_described, without }
+import ../models/counts_model { counts }
 
 fn questions_from(seed: u64) -> List<Question> {
   var rng = random.new(seed)
@@ -31,13 +31,11 @@ test "the words alone say how many rows each change adds to the output and takes
     words = answer.describe(asked.pipeline)
     lines = words.lines().filter(line => line.starts_with("  a rerun "))
     expect lines.size == changed.size
-    before = model.output(asked.sources, asked.pipeline)
     for at, line in lines {
-      after = model.output(asked.sources, changed[at])
-      expect count_after(line, "produces ") == after.count(row => is_described(row, asked.expected))
-      expect count_after(line, "produces ") + count_after(line, "admits ")
-        == without(after, before).size
-      expect count_after(line, "pushes out ") == without(before, after).size
+      (expected_rows, other_rows, displaced_rows) = counts(asked, changed[at])
+      expect count_after(line, "produces ") == expected_rows
+      expect count_after(line, "admits ") == other_rows
+      expect count_after(line, "pushes out ") == displaced_rows
     }
   }
 }

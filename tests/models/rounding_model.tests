@@ -2,7 +2,7 @@
 
 import whynot { Answer, ChangeSet, Condition, Replacement, Rounding, Step, Suggestion, Test, Value }
 import ../helpers/questions { Question }
-import ./model { is_described, without }
+import ./counts_model { counts }
 
 // The numbers that are drawn have at most two places, so the model counts in hundredths.
 pub fn of_hundredths(count: Int) -> Value {
@@ -36,15 +36,8 @@ fn rounded(step: Step, rounding: Rounding) -> Step {
 fn counted(asked: Question, replacements: [Replacement]) -> ChangeSet {
   var changed = copy asked.pipeline
   for one in replacements { changed.steps[one.step] = one.replacement }
-  before = model.output(asked.sources, asked.pipeline)
-  after = model.output(asked.sources, changed)
-  added = without(after, before)
-  ChangeSet {
-    replacements,
-    expected_rows: added.count(row => is_described(row, asked.expected)),
-    other_rows: added.count(row => not is_described(row, asked.expected)),
-    displaced_rows: without(before, after).size,
-  }
+  (expected_rows, other_rows, displaced_rows) = counts(asked, changed)
+  ChangeSet { replacements, expected_rows, other_rows, displaced_rows }
 }
 
 // Rounds all of the bounds, or if that loses the row, each in turn that doesn't.
