@@ -13,6 +13,10 @@ test "a field that a JSON record lacks is null" {
   expect Table.from_json(`[{"tags": []}]`) fails json.Error { .. }
 }
 
+test "half a surrogate pair in a JSON record is read as U+FFFD" {
+  expect Table.from_json(`[{"name": "a\ud83db"}]`).rows == [[:text("a\u{fffd}b")]]
+}
+
 test "a table can have columns that no record has" {
   expect Table.from_json("[]", always: ["id"]).columns == ["id"]
   expect Table.from_json(`[{"name": "Bo"}]`, always: ["id"]).rows == [[:null, :text("Bo")]]
@@ -21,6 +25,15 @@ test "a table can have columns that no record has" {
 test "only the listed CSV columns are numbers" {
   people = Table.from_csv("id,postcode\n1,01234\n,\n", numbers: ["id"])
   expect people.rows == [[int(1), :text("01234")], [:null, :null]]
+}
+
+test "a CSV can have another separator, and a comma in a number is still refused" {
+  text = "name;spend\n\"Lee; Ann\"; 12.50\nBo, Jr;\n"
+  spend = values.number("12.5") else panic("it's a number")
+  expect Table.from_csv(text, numbers: ["spend"], separator: ';').rows
+    == [[:text("Lee; Ann"), spend], [:text("Bo, Jr"), :null]]
+  with_comma = "name;spend\nAnn;1\nBo;12,50\n"
+  expect Table.from_csv(with_comma, ["spend"], ';') fails TableProblem.not_a_number("spend", 3)
 }
 
 test "bad CSV is refused" {

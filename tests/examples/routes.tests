@@ -78,6 +78,20 @@ test "later steps see the value that the row keeps when it's let past an overwri
   ]
 }
 
+test "a row that's let past an overwrite with no condition has null in the column that it adds" {
+  records = "name,spend,town\nAnn,250,York\nBo,80,Hull\nCy,120,york\n"
+  sources: Tables = Map.of_pairs([("customers", Table.from_csv(records, numbers: ["spend"]))])
+  gold = whynot.Value.text("gold")
+  pipeline = big_spenders([overwrite("tier", :value(gold)), filter("tier", :equals(gold))])
+  report = in_full(pipeline, `{"name": "Bo", "tier": null}`, sources)
+  expect outline(report) == ["0 1 2: customers[1]"]
+  obstacles = routes_of(report)[0].obstacles
+  expect obstacles[1].reason == :overwritten("tier", :null, gold)
+  expect obstacles[2].row["tier"] == :null
+  expect report.suggestions.is_empty() and report.change_set is none
+  expect report.no_change == :other_obstacles
+}
+
 test "a row can be replaced by another that the same join makes from it" {
   pipeline = big_spenders([join_orders(), deduplicate("id", :last)])
   first = in_full(pipeline, `{"order": 11}`)

@@ -1,10 +1,11 @@
 import json
 import whynot {
-  Condition, Deduplicate, Join, Pipeline, Problem, Record, Step, TableProblem, Test, int,
+  Condition, Deduplicate, Join, Pipeline, Problem, Record, Step, Table, TableProblem, Tables, Test,
+  Value, int,
 }
 import ../helpers/reports { report_of }
 import ../helpers/shop { shop }
-import ../helpers/writing { customers, deduplicate, filter, join, orders, overwrite }
+import ../helpers/writing { at_least, customers, deduplicate, filter, join, orders, overwrite }
 
 fn words(pipeline: Pipeline, expected: Str) -> Text {
   whynot.explain(shop(), pipeline, json.decode<Record>(expected)).describe(pipeline)
@@ -95,6 +96,23 @@ test "a suggestion is shown as the filter that it would make" {
     .contains("Change steps[0] to filter id is anything:")
 }
 
+test "each of a change's counts has commas" {
+  rows: List<List<Value>> = List.filled_by(4700, id => {
+    town: Text = if 1200 <= id < 3200 { "Hull" } else { "York" }
+    [int(id), int(id % 3200), int(if id < 1200 { 200 } else { 50 }), :text(town)]
+  })
+
+  sources: Tables = Map.of_pairs([("customers", Table.new(["id", "home", "spend", "town"], rows))])
+  pipeline = customers([at_least("spend", 100), deduplicate("home", :last)])
+  answer = whynot.explain(sources, pipeline, json.decode<Record>(`{"town": "Hull"}`))
+  expect answer.losses().size == 2000
+  expect answer.describe(pipeline).lines().last_items(2) == [
+    "Change steps[0] to filter spend >= 50:",
+    "  a rerun produces 1,700 rows that fit the description, and admits 1,500 other rows,"
+      + " and pushes out 1,200 rows",
+  ]
+}
+
 test "a refusal names what's wrong" {
   expect "{Problem.unknown_table("a")}" == `there's no table "a"`
   expect "{Problem.unknown_column(2, "a")}" == `steps[2] has no column "a" to read`
@@ -128,8 +146,7 @@ test "an answer can be sent as JSON" {
 
 test "a loss and a suggestion can each be sent alone, as they are in an answer" {
   people = "id,name,spend,town\n1,Ann,250,York\n2,Bo,80,Bath\n3,Cy,120,York\n"
-  sources: whynot.Tables =
-    Map.of_pairs([("customers", whynot.Table.from_csv(people, numbers: ["id", "spend"]))])
+  sources: Tables = Map.of_pairs([("customers", Table.from_csv(people, numbers: ["id", "spend"]))])
   pipeline = customers([filter("spend", :at_least(int(100)))])
   answer = whynot.explain(sources, pipeline, json.decode<Record>(`{"name": "Bo"}`))
   report = report_of(answer)
