@@ -2,11 +2,10 @@
 // times, so that a slow or busy machine gives the same verdict.
 
 import json
-import unix
-import whynot {
-  Answer, Condition, Deduplicate, Join, JoinKind, Keep, Pipeline, Record, Step, Table, Tables, Test,
-  Value, int,
-}
+import whynot { Answer, Condition, JoinKind, Pipeline, Record, Step, Table, Tables, Value, int }
+import ./checking { check_answer, report_of }
+import ./measuring { check_limit, cpu_ms, peak_mb }
+import ./writing { at_least, deduplicate, filter, join }
 
 // The ten customers who spend the most are on the gold plan, and the rest are on the basic one.
 fn customers(size: Size, regions: Size) -> Table {
@@ -28,21 +27,6 @@ fn shop(size: Size) -> Tables {
   ])
 }
 
-fn join(table: Str, column: Str, kind: JoinKind = :inner) -> Step {
-  :join(Join { table, on: [(column, column)], kind })
-}
-
-fn filter(column: Str, test: Test) -> Step { :filter(Condition { column, test }) }
-
-fn deduplicate(column: Str, keep: Keep) -> Step {
-  :deduplicate(Deduplicate { key: [column], keep })
-}
-
-fn cpu_ms() -> Int {
-  :ok(user, system, _) = Process.resource_usage() else panic("a process can measure itself")
-  (user + system) / 1000
-}
-
 data Timed { answer: Answer, ms: Int }
 
 fn ask(sources: Tables, steps: [Step], expected: Str) -> Timed {
@@ -52,22 +36,16 @@ fn ask(sources: Tables, steps: [Step], expected: Str) -> Timed {
   Timed { answer, ms: cpu_ms() - started }
 }
 
-fn is_within(what: Str, ms: Int, limit: Int) -> Bool {
-  if ms > limit {
-    Console.print("{what} took {ms} ms, and should take at most {limit}")
-  }
-
-  ms <= limit
-}
-
 // The yardstick is a run of the pipeline that's asked about.
-fn costs_a_few_runs(sources: Tables, steps: [Step], expected: Str) -> Bool {
+fn costs_a_few_runs(sources: Tables, steps: [Step], expected: Str) {
   pipeline = Pipeline { from: "customers", steps }
   started = cpu_ms()
   _ = whynot.run(sources, pipeline)
   limit = 30 * (cpu_ms() - started) + 100
   asked = ask(sources, steps, expected)
-  is_within("{expected} in {json.encode(pipeline)}", asked.ms, limit) and asked.answer is :lost(_)
+  what = "{expected} in {json.encode(pipeline)}"
+  check_limit(what, asked.ms, limit, "ms")
+  check_answer(what, asked.answer is :lost(_))
 }
 
 // No change is suggested for this kind of filter, so all of the time goes on finding the losses.
@@ -75,37 +53,42 @@ fn only_gold() -> Step {
   :filter_any([Condition { column: "plan", test: :equals(:text("gold")) }])
 }
 
-fn filtered_rows_are_not_joined() -> Bool {
-  steps = [only_gold(), join("offers", "region"), join("accounts", "id")]
+fn filtered_rows_are_not_joined() {
+  steps = [only_gold(), join("offers", "region", "region"), join("accounts", "id", "id")]
   costs_a_few_runs(shop(24_000), steps, `{"plan": "basic", "kind": 1, "team": 0}`)
 }
 
 // Whichever tables the description draws on, and whether it picks out one record or many.
-fn any_losses_cost_a_few_runs() -> Bool {
+fn any_losses_cost_a_few_runs() {
   sources = shop(24_000)
-  var passed = true
   for kind in [JoinKind.inner, :left] {
-    steps = [only_gold(), join("offers", "region", kind), join("accounts", "id", kind)]
+    steps = [
+      only_gold(),
+      join("offers", "region", "region", kind),
+      join("accounts", "id", "id", kind),
+    ]
     for of_offer in ["", `, "kind": 1`, `, "offer": 23999`, `, "offer": null`] {
       if kind == :inner and of_offer.ends_with("null") { continue }
       for of_account in ["", `, "team": 0`, `, "team": 0, "id": 11`] {
         expected = `{"plan": "basic"` + of_offer + of_account + "}"
-        if not costs_a_few_runs(sources, steps, expected) { passed = false }
+        costs_a_few_runs(sources, steps, expected)
       }
     }
   }
-
-  passed
 }
 
-fn top_ten(size: Size) -> Step { filter("spend", :at_least(int(size - 10))) }
+fn top_ten(size: Size) -> Step { at_least("spend", size - 10) }
 
-fn a_small_change_is_cheap_to_find() -> Bool {
-  costs_a_few_runs(shop(4000), [top_ten(4000), join("offers", "region")], `{"plan": "basic"}`)
+fn a_small_change_is_cheap_to_find() {
+  costs_a_few_runs(
+    shop(4000),
+    [top_ten(4000), join("offers", "region", "region")],
+    `{"plan": "basic"}`,
+  )
 }
 
 // With each kind of change, whether the smallest one works or a later step stops them all.
-fn any_suggestion_costs_a_few_runs() -> Bool {
+fn any_suggestion_costs_a_few_runs() {
   sources = shop(3000)
   listed = filter("id", :one_of(List.filled_by(10, at => int(2990 + at))))
   gold = filter("plan", :equals(:text("gold")))
@@ -114,59 +97,46 @@ fn any_suggestion_costs_a_few_runs() -> Bool {
     [gold],
     [filter("offer", :below(int(9)))],
     [filter("kind", :equals(int(0)))],
-    [join("accounts", "id")],
+    [join("accounts", "id", "id")],
     [deduplicate("id", :last)],
     [deduplicate("offer", :first)],
     [deduplicate("id", :first), gold],
   ]
 
-  var passed = true
   for first in [top_ten(3000), listed] {
     for ending in endings {
       for expected in [`{"plan": "basic"}`, `{"plan": "basic", "kind": 2}`] {
-        steps = [first, join("offers", "region")] + copy ending
-        if not costs_a_few_runs(sources, steps, expected) { passed = false }
+        steps = [first, join("offers", "region", "region")] + copy ending
+        costs_a_few_runs(sources, steps, expected)
       }
     }
   }
-
-  passed
-}
-
-fn peak_mb() -> Int {
-  :ok(_, _, bytes) = Process.resource_usage() else panic("a process can measure itself")
-  bytes / 1_000_000
 }
 
 // The gold customers come last and so win every offer, which only trying each change can show. The
 // two million pairs mustn't be held at once. This has to run first, as it reads the process's peak.
-fn changes_that_all_fail_need_little_memory() -> Bool {
-  steps = [top_ten(3000), join("offers", "region"), deduplicate("offer", :last)]
-  answer = ask(shop(3000), steps, `{"plan": "basic"}`).answer
-  if peak_mb() > 200 { Console.print("trying every change took {peak_mb()} MB") }
-  peak_mb() <= 200 and answer is :lost(report) and report.suggestions.is_empty()
+fn changes_that_all_fail_need_little_memory() {
+  steps = [top_ten(3000), join("offers", "region", "region"), deduplicate("offer", :last)]
+  report = report_of(ask(shop(3000), steps, `{"plan": "basic"}`).answer)
+  check_limit("trying every change", peak_mb(), 200, "MB")
+  check_answer("trying every change", report.suggestions.is_empty())
 }
 
-fn keeping_last_costs_what_keeping_first_does() -> Bool {
+fn keeping_last_costs_what_keeping_first_does() {
   sources: Tables = Map.of_pairs([("customers", customers(600_000, 2))])
   listed = filter("id", :one_of([int(599_999)]))
   first = ask(sources, [listed, deduplicate("region", :first)], `{"plan": "basic"}`)
   last = ask(sources, [listed, deduplicate("region", :last)], `{"plan": "basic"}`)
-  is_within("keeping the last", last.ms, 3 * first.ms)
-    and last.answer is :lost(report)
-    and report.suggestions.map(it => it.replacement)
-      == [filter("id", :one_of([int(599_999), int(0)]))]
+  check_limit("keeping the last", last.ms, 3 * first.ms, "ms")
+  offered = report_of(last.answer).suggestions.map(it => it.replacement)
+  check_answer("keeping the last", offered == [filter("id", :one_of([int(599_999), int(0)]))])
 }
 
-fn main() -> u8 {
-  results = [
-    changes_that_all_fail_need_little_memory(),
-    keeping_last_costs_what_keeping_first_does(),
-    filtered_rows_are_not_joined(),
-    any_losses_cost_a_few_runs(),
-    a_small_change_is_cheap_to_find(),
-    any_suggestion_costs_a_few_runs(),
-  ]
-  if results.has(false) { Console.print("passed: {results}") }
-  if results.has(false) { 1 } else { 0 }
+fn main() {
+  changes_that_all_fail_need_little_memory()
+  keeping_last_costs_what_keeping_first_does()
+  filtered_rows_are_not_joined()
+  any_losses_cost_a_few_runs()
+  a_small_change_is_cheap_to_find()
+  any_suggestion_costs_a_few_runs()
 }

@@ -6,10 +6,10 @@ import random { Rng }
 import whynot {
   Condition, Keep, Overwrite, Pipeline, Record, Report, Step, Table, Tables, Value, int,
 }
-import ./measuring { cpu_ms, is_within }
+import ./checking { check_answer, report_of }
+import ./drawing { one }
+import ./measuring { check_limit, cpu_ms }
 import ./writing { at_least, deduplicate, join, numbers }
-
-data TooCostly {}
 
 // Asks about the customers in Hull.
 fn ask(what: Str, sources: Tables, steps: [Step]) -> Report {
@@ -20,13 +20,12 @@ fn ask(what: Str, sources: Tables, steps: [Step]) -> Report {
   _ = whynot.run(sources, pipeline)
   asked = cpu_ms()
   answer = whynot.explain_in_full(sources, pipeline, expected)
-  if not is_within(what, cpu_ms() - asked, 15 * (asked - started) + 100, "ms") { fail TooCostly {} }
-  :lost(report) = answer else panic("the row should be lost")
-  report
+  check_limit(what, cpu_ms() - asked, 15 * (asked - started) + 100, "ms")
+  report_of(answer)
 }
 
 // The walk-in account has most of the orders, and like the guests it has no email.
-fn guests_cost_little(guests: Size) -> Bool {
+fn guests_cost_little(guests: Size) {
   customers: List<List<Value>> = List.filled_by(guests + 1, id => if id == 0 {
     [int(0), :null, int(5000), :text("York")]
   } else {
@@ -44,16 +43,15 @@ fn guests_cost_little(guests: Size) -> Bool {
     deduplicate("id", :last),
   ]
   report = ask("{guests} guests", sources, steps)
-  report.losses.map(loss => loss.step) == List.filled(guests, Size(0))
+  is_right = report.losses.map(loss => loss.step) == List.filled(guests, Size(0))
     and report.routes is some(routes)
     and routes.size == guests
     and routes.flat_map(route => route.obstacles) == report.losses
     and report.suggestions is [only]
     and only.replacement == at_least("spend", 50)
     and (only.expected_rows, only.other_rows, only.displaced_rows) == (1, 0, 1)
+  check_answer("{guests} guests", is_right)
 }
-
-fn one<T: Copy + Owned>(edit rng: Rng, choices: [T]) -> T { choices[rng.below(choices.size)] }
 
 const accounts = 4
 
@@ -109,7 +107,7 @@ fn drawn_steps(edit rng: Rng) -> List<Step> {
   steps
 }
 
-fn check_any_displaced_rows(guests: Size) {
+fn any_displaced_rows_cost_little(guests: Size) {
   for seed in 0..100 {
     var rng = random.new(u64(seed))
     sources = drawn_shop(edit rng, guests)
@@ -119,8 +117,8 @@ fn check_any_displaced_rows(guests: Size) {
 }
 
 // The small shop comes first, so that a cost which multiplies fails quickly.
-fn main() -> u8 {
-  if not (guests_cost_little(500) and guests_cost_little(5000)) { return 1 }
-  check_any_displaced_rows(2000)
-  0
+fn main() {
+  guests_cost_little(500)
+  guests_cost_little(5000)
+  any_displaced_rows_cost_little(2000)
 }

@@ -1,10 +1,9 @@
 // Asks about a large export, in the ways that would be slow if any part took quadratic time. An
 // argument sets the number of orders, which is a multiple of 10,000.
 
-import whynot {
-  Answer, Condition, Deduplicate, Join, Overwrite, Pipeline, Record, Rounding, Table, Tables, Value,
-  int,
-}
+import whynot { Answer, Overwrite, Pipeline, Rounding, Table, Tables, Value, int }
+import ./checking { check_answer }
+import ./writing { at_least, deduplicate, filter, join }
 
 fn shop(orders: Size) -> Tables {
   customers = orders / 10
@@ -33,10 +32,10 @@ fn last_orders(orders: Size) -> Pipeline {
   Pipeline {
     from: "orders",
     steps: [
-      :filter(Condition { column: "total", test: :at_least(int(orders / 2)) }),
-      :join(Join { table: "customers", on: [("customer", "id")] }),
+      at_least("total", orders / 2),
+      join("customers", "customer", "id"),
       :overwrite(Overwrite { column: "amount", to: :column("total") }),
-      :deduplicate(Deduplicate { key: ["customer"], keep: :last }),
+      deduplicate("customer", :last),
       :rename("name", "buyer"),
       :select(["order", "buyer", "region", "amount", "status"]),
     ],
@@ -55,15 +54,15 @@ fn ask(
   answer
 }
 
-fn main() -> u8 {
+fn main() {
   orders = Size(Env.args().first()?.to_int() else 200_000)
   sources = shop(orders)
   pipeline = last_orders(orders)
   var keeping_first = copy pipeline
-  keeping_first.steps[3] = :deduplicate(Deduplicate { key: ["customer"], keep: :first })
+  keeping_first.steps[3] = deduplicate("customer", :first)
   var by_list = copy pipeline
   listed = List.filled_by(orders / 2, at => int(orders / 2 + at))
-  by_list.steps[0] = :filter(Condition { column: "order", test: :one_of(listed) })
+  by_list.steps[0] = filter("order", :one_of(listed))
   cancelled = ("status", Value.text("cancelled"))
   in_north = ("region", Value.text("North"))
   by_1000: Rounding = Map.of_pairs([("total", int(1000))])
@@ -84,6 +83,5 @@ fn main() -> u8 {
       and rounded.suggestions is [wider]
       and (wider.expected_rows, wider.other_rows, wider.displaced_rows) == (500, 500, 1000),
   ]
-  if results.has(false) { Log.line("wrong answers: {results}") }
-  if results.has(false) { 1 } else { 0 }
+  for at, is_right in results { check_answer("results[{at}]", is_right) }
 }

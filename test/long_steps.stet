@@ -1,13 +1,14 @@
 // Checks that the words of a full answer don't grow with a later filter's list for every route.
 
 import whynot { Pipeline, Step, Table, Tables, Value, int }
-import ./measuring { cpu_ms, is_within }
+import ./checking { check_answer }
+import ./measuring { check_limit, cpu_ms }
 import ./writing { at_least, filter }
 
 fn email(id: Int) -> Value { :text("user{id}@example.com") }
 
 // A fifth of the customers are in Hull, and another fifth are on the list.
-fn the_list_is_written_twice(size: Size) -> Bool {
+fn the_list_is_written_twice(size: Size) {
   customers: List<List<Value>> = List.filled_by(size, id => {
     [email(id), int(50), :text(if id % 5 == 0 { "Hull" } else { "York" })]
   })
@@ -21,9 +22,9 @@ fn the_list_is_written_twice(size: Size) -> Bool {
   answer = whynot.explain_in_full(sources, pipeline, Map.of_pairs([("town", :text("Hull"))]))
   answered = cpu_ms()
   words = answer.describe(pipeline)
-  is_within("the words for {size} customers", words.size, 100 * size, "bytes")
-    and is_within("writing them", cpu_ms() - answered, answered - started + 200, "ms")
-    and words.count(`"user1@example.com"`) == 2
+  check_limit("the words for {size} customers", words.size, 100 * size, "bytes")
+  check_limit("writing them", cpu_ms() - answered, answered - started + 200, "ms")
+  is_right = words.count(`"user1@example.com"`) == 2
     and words.count("\n      steps[1], as above:\n") == size / 5 - 1
     and answer is :lost(report)
     and report.routes is some(routes)
@@ -33,9 +34,11 @@ fn the_list_is_written_twice(size: Size) -> Bool {
     and set.replacements.map(one => one.replacement)
       == [at_least("spend", 50), filter("email", :one_of(listed + [email(0)]))]
     and (Int(set.expected_rows), Int(set.other_rows), Int(set.displaced_rows)) == (1, size / 5, 0)
+  check_answer("{size} customers", is_right)
 }
 
 // The short list comes first, so that words which multiply fail before they fill the memory.
-fn main() -> u8 {
-  if the_list_is_written_twice(5000) and the_list_is_written_twice(100_000) { 0 } else { 1 }
+fn main() {
+  the_list_is_written_twice(5000)
+  the_list_is_written_twice(100_000)
 }

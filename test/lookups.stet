@@ -5,7 +5,8 @@ import json
 import whynot {
   Condition, Join, JoinKind, Overwrite, Pipeline, Record, Step, Table, Tables, Value, int,
 }
-import ./measuring { cpu_ms, is_within, peak_mb }
+import ./checking { check_answer }
+import ./measuring { check_limit, cpu_ms, peak_mb }
 import ./writing { at_least, deduplicate, filter, join }
 
 const spare_columns = 100
@@ -48,23 +49,23 @@ fn ask(sources: Tables, earlier: [Step], described: Str = `"country": "England"`
     and report.suggestions is [only]
     and only.replacement == at_least("spend", 50)
     and (only.expected_rows, only.other_rows, only.displaced_rows) == (1, 0, 0)
-  if not is_right { panic("the answer is wrong") }
+  check_answer("{described} after {earlier.size} steps", is_right)
   cost
 }
 
 // `alone` is what the steps cost with small tables.
-fn adds_little(what: Str, with_steps: Cost, without: Cost, alone: Cost) -> Bool {
-  is_within(what, with_steps.ms, 2 * (without.ms + alone.ms) + 200, "ms")
-    and is_within(what, with_steps.peak_mb, without.peak_mb * 3 / 2 + 50, "MB")
+fn adds_little(what: Str, with_steps: Cost, without: Cost, alone: Cost) {
+  check_limit(what, with_steps.ms, 2 * (without.ms + alone.ms) + 200, "ms")
+  check_limit(what, with_steps.peak_mb, without.peak_mb * 3 / 2 + 50, "MB")
 }
 
-fn cleaning_and_renaming_add_little(postcodes: Size) -> Bool {
+fn cleaning_and_renaming_add_little(postcodes: Size) {
   sources = tables(postcodes)
   without = ask(sources, look_up())
   cleaned = List.filled_by(spare_columns, at => cleaning("c{at}")) + look_up()
   renamed = List.filled_by(spare_columns, at => Step.rename("c{at}", "d{at}")) + look_up()
   adds_little("cleaning", ask(sources, cleaned), without, ask(tables(100), cleaned))
-    and adds_little("renaming", ask(sources, renamed), without, ask(tables(100), renamed))
+  adds_little("renaming", ask(sources, renamed), without, ask(tables(100), renamed))
 }
 
 fn join_codes(ours: Str, kind: JoinKind, prefix: Str) -> Step {
@@ -106,7 +107,7 @@ fn linked_tables(size: Size) -> Tables {
 
 // Before the join, after it, or before a second one that it gives a key to, and however many of the
 // table's columns are described.
-fn any_unrelated_steps_add_little(size: Size) -> Bool {
+fn any_unrelated_steps_add_little(size: Size) {
   sources = linked_tables(size)
   small = linked_tables(100)
   joins = [join("links", "postcode", "postcode"), join("plots", "plot", "plot")]
@@ -120,18 +121,15 @@ fn any_unrelated_steps_add_little(size: Size) -> Bool {
         steps = copy joins[..place] + choices.map(all => all[kind]) + joins[place..]
         what = "{described} with steps of kind {kind} after {place} joins"
         alone = ask(small, steps, described)
-        if not adds_little(what, ask(sources, steps, described), without, alone) { return false }
+        adds_little(what, ask(sources, steps, described), without, alone)
       }
     }
   }
-
-  true
 }
 
 // The small tables come first, so that a cost which multiplies fails before it fills the memory.
-fn main() -> u8 {
-  passed = any_unrelated_steps_add_little(30_000)
-    and cleaning_and_renaming_add_little(50_000)
-    and cleaning_and_renaming_add_little(1_000_000)
-  if passed { 0 } else { 1 }
+fn main() {
+  any_unrelated_steps_add_little(30_000)
+  cleaning_and_renaming_add_little(50_000)
+  cleaning_and_renaming_add_little(1_000_000)
 }

@@ -13,10 +13,15 @@ pub fn peak_mb() -> Int {
   bytes / 1_000_000
 }
 
-pub fn is_within(what: Str, amount: Int, limit: Int, unit: Str) -> Bool {
-  if amount > limit {
-    Console.print("{what} took {amount} {unit}, and should take at most {limit}")
-  }
+pub data OverLimit { what: Text, amount: Int, limit: Int, unit: Text }
 
-  amount <= limit
+pub OverLimit is Shown {
+  fn text(self) -> Text {
+    "{@what} took {@amount} {@unit}, and should take at most {@limit}"
+  }
+}
+
+// A script stops at its first broken limit, since a larger question might then fill the memory.
+pub fn check_limit(what: Str, amount: Int, limit: Int, unit: Str) {
+  if amount > limit { fail OverLimit { what, amount, limit, unit } }
 }

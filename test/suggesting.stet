@@ -4,10 +4,10 @@
 import json
 import random { Rng }
 import whynot { Condition, Keep, Overwrite, Pipeline, Record, Report, Step, Tables, int }
-import ./measuring { cpu_ms, is_within, peak_mb }
+import ./checking { check_answer, report_of }
+import ./drawing { one }
+import ./measuring { check_limit, cpu_ms, peak_mb }
 import ./writing { at_least, deduplicate, filter, join, numbers }
-
-data TooCostly {}
 
 // The filter is the first step.
 fn ask(sources: Tables, steps: [Step], expected: Str) -> Report {
@@ -15,23 +15,20 @@ fn ask(sources: Tables, steps: [Step], expected: Str) -> Report {
   started = cpu_ms()
   answer = whynot.explain(sources, pipeline, json.decode<Record>(expected))
   answered = cpu_ms()
-  :lost(report) = answer else panic("the row should be lost")
+  report = report_of(answer)
 
   _ = whynot.run(sources, pipeline)
   _ = whynot.run(sources, Pipeline { from: "customers", steps: steps[1..] })
   for found in report.suggestions { _ = whynot.run(sources, found.applied_to(copy pipeline)) }
   limit = 20 * (cpu_ms() - answered) + 100
-  if not is_within("{expected} in {json.encode(pipeline)}", answered - started, limit, "ms") {
-    fail TooCostly {}
-  }
-
+  check_limit("{expected} in {json.encode(pipeline)}", answered - started, limit, "ms")
   report
 }
 
 const histories: List<Text> = ["orders", "visits", "emails", "payments"]
 
 // Exports each customer's latest record in each table.
-fn a_change_that_works_is_cheap(each: Size) -> Bool {
+fn a_change_that_works_is_cheap(each: Size) {
   var sources = Tables(), steps: List<Step> = [at_least("spend", 100)]
   sources["customers"] = numbers(["id", "spend"], 2, id => [id, if id == 0 { 250 } else { 80 }])
   for name in histories {
@@ -41,11 +38,13 @@ fn a_change_that_works_is_cheap(each: Size) -> Bool {
 
   before = peak_mb()
   report = ask(sources, steps, `{"id": 1}`)
-  is_within("the latest of {each} records", peak_mb() - before, 100, "MB")
-    and report.losses.map(loss => loss.step) == [0]
+  what = "the latest of {each} records"
+  check_limit(what, peak_mb() - before, 100, "MB")
+  is_right = report.losses.map(loss => loss.step) == [0]
     and report.suggestions is [only]
     and only.replacement == at_least("spend", 80)
     and (only.expected_rows, only.other_rows, only.displaced_rows) == (1, 0, 0)
+  check_answer(what, is_right)
 }
 
 // The last ten customers are on plan 1. Each region has a quarter of the offers.
@@ -61,7 +60,7 @@ fn shop(size: Size) -> Tables {
   ])
 }
 
-fn changes_that_fail_are_cheap(size: Size) -> Bool {
+fn changes_that_fail_are_cheap(size: Size) {
   steps = [
     at_least("spend", size - 10),
     deduplicate("region", :last),
@@ -69,8 +68,9 @@ fn changes_that_fail_are_cheap(size: Size) -> Bool {
     at_least("age", size - 10),
   ]
   report = ask(shop(size), steps, `{"plan": 0}`)
-  report.losses.map(loss => loss.step) == List.filled(size - 10, Size(0))
+  is_right = report.losses.map(loss => loss.step) == List.filled(size - 10, Size(0))
     and report.suggestions.is_empty()
+  check_answer("changes that fail", is_right)
 }
 
 // Adds tables that have one record for a customer or an offer, and some that have many.
@@ -86,8 +86,6 @@ fn with_details(take sources: Tables, size: Size) -> Tables {
 
   sources
 }
-
-fn one<T: Copy + Owned>(edit rng: Rng, choices: [T]) -> T { choices[rng.below(choices.size)] }
 
 // Steps that only look at the customer, most of which stop every candidate or nearly so.
 fn about_customers(size: Size) -> List<List<Step>> {
@@ -156,7 +154,7 @@ fn with_histories(edit rng: Rng, size: Size) -> List<Step> {
 }
 
 // Whichever steps follow the filter, and whether the first change works, a later one or none.
-fn check_any_later_steps(size: Size) {
+fn any_later_steps_are_cheap(size: Size) {
   sources = with_details(shop(size), size)
   listed = filter("id", :one_of(List.filled_by(10, at => int(size - 10 + at))))
   for seed in 0..200 {
@@ -173,7 +171,7 @@ fn check_any_later_steps(size: Size) {
 
 // Each change gives a region's offers to a different customer, and the last removal keeps them all.
 // Half of the customers pass, so the changes let few rows past for each that's already there.
-fn only_promising_changes_are_tried(size: Size) -> Bool {
+fn only_promising_changes_are_tried(size: Size) {
   sources = shop(size)
   steps = [
     at_least("spend", size / 2),
@@ -187,17 +185,16 @@ fn only_promising_changes_are_tried(size: Size) -> Bool {
     found.push(report.suggestions.filter(it => it.step == 0).map(it => it.replacement))
   }
 
-  found == [[at_least("spend", size / 2 - 1)], [at_least("spend", 4)], []]
+  is_right = found == [[at_least("spend", size / 2 - 1)], [at_least("spend", 4)], []]
+  check_answer("promising changes", is_right)
 }
 
 // Small questions come first, so that a cost which multiplies fails before it fills the memory.
-fn main() -> u8 {
-  passed = a_change_that_works_is_cheap(25)
-    and a_change_that_works_is_cheap(100)
-    and changes_that_fail_are_cheap(4000)
-    and only_promising_changes_are_tried(4000)
-    and changes_that_fail_are_cheap(64_000)
-  if not passed { return 1 }
-  check_any_later_steps(3000)
-  0
+fn main() {
+  a_change_that_works_is_cheap(25)
+  a_change_that_works_is_cheap(100)
+  changes_that_fail_are_cheap(4000)
+  only_promising_changes_are_tried(4000)
+  changes_that_fail_are_cheap(64_000)
+  any_later_steps_are_cheap(3000)
 }

@@ -3,26 +3,24 @@
 
 import json
 import random { Rng }
-import unix
 import whynot {
   Answer, Condition, Join, Loss, Operand, Overwrite, Pipeline, Record, Source, Step, Table, Tables,
   Test, Value, int,
 }
+import ./checking { check_answer, report_of }
+import ./drawing { one }
+import ./measuring { check_limit, cpu_ms, peak_mb }
+import ./writing { join }
 
 data Question { sources: Tables, pipeline: Pipeline, expected: Record }
 
-data Measured { answer: Answer, ms: Int, peak_mb: Int }
-
-fn usage() -> (Int, Int) {
-  :ok(user, system, bytes) = Process.resource_usage() else panic("a process can measure itself")
-  ((user + system) / 1000, bytes / 1_000_000)
-}
-
-fn ask(question: Question) -> Measured {
-  (started, _) = usage()
+// Each question has to take less than a second, and less than 200 MB.
+fn ask(what: Str, question: Question) -> Answer {
+  started = cpu_ms()
   answer = whynot.explain(question.sources, question.pipeline, question.expected)
-  (ended, peak_mb) = usage()
-  Measured { answer, ms: ended - started, peak_mb }
+  check_limit(what, cpu_ms() - started, 999, "ms")
+  check_limit(what, peak_mb(), 199, "MB")
+  answer
 }
 
 fn overwrite(column: Str, to: Operand, tested: Str, test: Test) -> Step {
@@ -67,27 +65,17 @@ fn is_overwritten(losses: [Loss], step: Size, column: Str, new_value: Value) -> 
     and loss.reason == :overwritten(column, :text("bo@x"), new_value)
 }
 
-fn is_cheap(what: Str, asked: Measured) -> Bool {
-  if asked.ms < 1000 and asked.peak_mb < 200 { return true }
-  Console.print("{what} took {asked.ms} ms and {asked.peak_mb} MB")
-  false
-}
-
-fn a_cleaned_record_is_cheap(columns: Size) -> Bool {
-  without = ask(cleaned_twice(columns))
-  backed_up = ask(with_backup(cleaned_twice(columns)))
-  is_cheap("{columns} columns", without)
-    and is_cheap("{columns} columns and a backup", backed_up)
-    and without.answer is :partial_matches(losses)
+fn a_cleaned_record_is_cheap(columns: Size) {
+  without = ask("{columns} columns", cleaned_twice(columns))
+  report = report_of(ask("{columns} columns and a backup", with_backup(cleaned_twice(columns))))
+  is_right = without is :partial_matches(losses)
     and is_overwritten(losses, 2 * columns, "email", :text("?"))
-    and backed_up.answer is :lost(report)
     and is_overwritten(report.losses, 0, "backup", :null)
     and report.suggestions.is_empty()
+  check_answer("{columns} columns", is_right)
 }
 
 const palette: List<Value> = [:text("N/A"), :null, :text("none")]
-
-fn one<T: Copy + Owned>(edit rng: Rng, choices: [T]) -> T { choices[rng.below(choices.size)] }
 
 // Some columns that may depend on one another. Each group of them has its own number in its names.
 fn group_columns(group: Size) -> List<Text> { ["a{group}", "b{group}", "c{group}"] }
@@ -170,7 +158,7 @@ fn filled_late(seed: u64, columns: Size) -> Question {
   with_trouble(customer, account, steps)
 }
 
-fn join_accounts() -> Step { :join(Join { table: "accounts", on: [("id", "id")] }) }
+fn join_accounts() -> Step { join("accounts", "id", "id") }
 
 // Describes the whole row that these steps would make if the customer spent more. It adds the email
 // and contact that can't be had, so that every way through the steps has to be ruled out.
@@ -193,34 +181,25 @@ fn with_trouble(take customer: Record, account: Record, steps: [Step]) -> Questi
   question
 }
 
-fn stays_cheap<E>(what: Str, question_of: fn(Size) -> Question fails E) -> Bool {
-  for size in [2, 4, 6, 8, 10, 12, 14, 16, 18, 20, 50] {
-    if not is_cheap("{what} at {size}", ask(question_of(size))) { return false }
-  }
+const sizes: List<Size> = [2, 4, 6, 8, 10, 12, 14, 16, 18, 20, 50]
 
-  true
-}
-
-fn any_unrelated_columns_are_cheap() -> Bool {
+fn any_unrelated_columns_are_cheap() {
   for seed in 0..30 {
-    if not stays_cheap("drawn_groups({seed})", groups => drawn_groups(u64(seed), groups)) {
-      return false
+    for size in sizes {
+      _ = ask("drawn_groups({seed}, {size})", drawn_groups(u64(seed), size))
     }
   }
 
   for seed in 0..10 {
-    if not stays_cheap("filled_late({seed})", columns => filled_late(u64(seed), columns)) {
-      return false
+    for size in sizes {
+      _ = ask("filled_late({seed}, {size})", filled_late(u64(seed), size))
     }
   }
-
-  true
 }
 
 // The narrow questions come first, so that a cost which doubles fails before it fills the memory.
-fn main() -> u8 {
-  passed = any_unrelated_columns_are_cheap()
-    and a_cleaned_record_is_cheap(18)
-    and a_cleaned_record_is_cheap(200)
-  if passed { 0 } else { 1 }
+fn main() {
+  any_unrelated_columns_are_cheap()
+  a_cleaned_record_is_cheap(18)
+  a_cleaned_record_is_cheap(200)
 }
