@@ -206,4 +206,4 @@ Random questions are compared with a slow, plain model in tests/, which calls no
 - That a set is offered whenever a route's would work, that it's the smallest, and that its replacements are a suggestion's and in step order. When none works, that it's a duplicate that loses the row.
 - That a rounding keeps the choice of changes, rounds just the bounds that it should, and takes each to the next multiple, less than one unit away.
 
-Reading tables, the `Problem` for each bad name, and the wording are tested by examples. The counts and the long steps in the words are also tested on random questions. test/large.stet asks about 200,000 records, test/costs.stet limits the time and memory of questions about many-to-many joins and large groups of duplicates, test/suggesting.stet does that for the steps that follow a filter, test/wide.stet for many overwritten columns, and test/lookups.stet for unrelated steps around a large table. test/in_full.stet times questions with many routes and many sets, test/displacing.stet those whose lost rows displace a row with many partners, and test/long_steps.stet limits the size of their words.
+Reading tables, the `Problem` for each bad name, and the wording are tested by examples. The counts and the long steps in the words are also tested on random questions. test/large.stet asks about 200,000 records, test/finding_losses.stet limits the cost of finding losses before a many-to-many join, test/suggesting.stet does that for suggestions, test/wide.stet for many overwritten columns, and test/lookups.stet for unrelated steps around a large table. test/in_full.stet times questions with many routes and many sets, test/displacing.stet those whose lost rows displace a row with many partners, and test/long_steps.stet limits the size of their words.

@@ -1,27 +1,28 @@
 // Checks that finding a suggestion costs about as much as the changed pipeline, or a run without
-// the filter, when joins and duplicate removals follow it.
+// the filter, whichever joins and duplicate removals follow it.
 
 import json
 import random { Rng }
-import whynot { Condition, Keep, Overwrite, Pipeline, Record, Report, Step, Tables, int }
+import whynot { Condition, Keep, Overwrite, Pipeline, Report, Step, Table, Tables, Value, int }
 import ./checking { check_answer, report_of }
 import ./drawing { one }
-import ./measuring { check_limit, cpu_ms, peak_mb }
+import ./measuring { check_limit, costs_a_few_runs, cpu_ms, peak_mb, timed }
+import ./shops { shop }
 import ./writing { at_least, deduplicate, filter, join, numbers }
 
-// The filter is the first step.
+// The limit is set by runs of the pipeline as it is, as it's changed, and without the filter, which
+// is its first step.
 fn ask(sources: Tables, steps: [Step], expected: Str) -> Report {
+  asked = timed(sources, steps, expected)
+  report = report_of(asked.answer)
+
   pipeline = Pipeline { from: "customers", steps }
   started = cpu_ms()
-  answer = whynot.explain(sources, pipeline, json.decode<Record>(expected))
-  answered = cpu_ms()
-  report = report_of(answer)
-
   _ = whynot.run(sources, pipeline)
   _ = whynot.run(sources, Pipeline { from: "customers", steps: steps[1..] })
   for found in report.suggestions { _ = whynot.run(sources, found.applied_to(copy pipeline)) }
-  limit = 20 * (cpu_ms() - answered) + 100
-  check_limit("{expected} in {json.encode(pipeline)}", answered - started, limit, "ms")
+  limit = 20 * (cpu_ms() - started) + 100
+  check_limit("{expected} in {json.encode(pipeline)}", asked.ms, limit, "ms")
   report
 }
 
@@ -47,27 +48,74 @@ fn a_change_that_works_is_cheap(each: Size) {
   check_answer(what, is_right)
 }
 
-// The last ten customers are on plan 1. Each region has a quarter of the offers.
-fn shop(size: Size) -> Tables {
-  Map.of_pairs([
-    (
-      "customers",
-      numbers(["id", "spend", "age", "region", "plan"], size, id => {
-        [id, id, id, id % 4, if id >= size - 10 { 1 } else { 0 }]
-      }),
-    ),
-    ("offers", numbers(["offer", "region"], size, offer => [offer, offer % 4])),
-  ])
+fn top_ten(size: Size) -> Step { at_least("spend", size - 10) }
+
+fn a_small_change_is_cheap_to_find() {
+  costs_a_few_runs(
+    shop(4000),
+    [top_ten(4000), join("offers", "region", "region")],
+    `{"plan": "basic"}`,
+  )
+}
+
+// With each kind of change, whether the smallest one works or a later step stops them all.
+fn any_suggestion_costs_a_few_runs() {
+  sources = shop(3000)
+  listed = filter("id", :one_of(List.filled_by(10, at => int(2990 + at))))
+  gold = filter("plan", :equals(:text("gold")))
+  endings: List<List<Step>> = [
+    [],
+    [gold],
+    [filter("offer", :below(int(9)))],
+    [filter("kind", :equals(int(0)))],
+    [join("accounts", "id", "id")],
+    [deduplicate("id", :last)],
+    [deduplicate("offer", :first)],
+    [deduplicate("id", :first), gold],
+  ]
+
+  for first in [top_ten(3000), listed] {
+    for ending in endings {
+      for expected in [`{"plan": "basic"}`, `{"plan": "basic", "kind": 2}`] {
+        steps = [first, join("offers", "region", "region")] + copy ending
+        costs_a_few_runs(sources, steps, expected)
+      }
+    }
+  }
+}
+
+// The gold customers come last and so win every offer, which only trying each change can show. The
+// two million pairs mustn't be held at once.
+fn changes_that_all_fail_need_little_memory() {
+  steps = [top_ten(3000), join("offers", "region", "region"), deduplicate("offer", :last)]
+  report = report_of(timed(shop(3000), steps, `{"plan": "basic"}`).answer)
+  check_limit("trying every change", peak_mb(), 200, "MB")
+  check_answer("trying every change", report.suggestions.is_empty())
+}
+
+fn keeping_last_costs_what_keeping_first_does() {
+  rows: List<List<Value>> = List.filled_by(600_000, id => {
+    [int(id), int(id % 2), int(id), :text(if id >= 599_990 { "gold" } else { "basic" })]
+  })
+
+  var sources = Tables()
+  sources["customers"] = Table.new(["id", "region", "spend", "plan"], rows)
+  listed = filter("id", :one_of([int(599_999)]))
+  first = timed(sources, [listed, deduplicate("region", :first)], `{"plan": "basic"}`)
+  last = timed(sources, [listed, deduplicate("region", :last)], `{"plan": "basic"}`)
+  check_limit("keeping the last", last.ms, 3 * first.ms, "ms")
+  offered = report_of(last.answer).suggestions.map(it => it.replacement)
+  check_answer("keeping the last", offered == [filter("id", :one_of([int(599_999), int(0)]))])
 }
 
 fn changes_that_fail_are_cheap(size: Size) {
   steps = [
-    at_least("spend", size - 10),
+    top_ten(size),
     deduplicate("region", :last),
     join("offers", "region", "region"),
     at_least("age", size - 10),
   ]
-  report = ask(shop(size), steps, `{"plan": 0}`)
+  report = ask(shop(size), steps, `{"plan": "basic"}`)
   is_right = report.losses.map(loss => loss.step) == List.filled(size - 10, Size(0))
     and report.suggestions.is_empty()
   check_answer("changes that fail", is_right)
@@ -75,9 +123,7 @@ fn changes_that_fail_are_cheap(size: Size) {
 
 // Adds tables that have one record for a customer or an offer, and some that have many.
 fn with_details(take sources: Tables, size: Size) -> Tables {
-  sources["offers"] = numbers(["offer", "region", "kind"], size, at => [at, at % 4, at % 3])
   sources["prices"] = numbers(["offer", "price"], size, offer => [offer, offer % 100])
-  sources["accounts"] = numbers(["id", "team"], size, id => [id, id / 4 % 2])
   sources["opted_out"] = numbers(["id"], size - 10, id => [id])
   for name in histories {
     sources[name] = numbers(["region", "{name}_no"], 4 * 30, at => [at % 4, at / 4])
@@ -95,7 +141,7 @@ fn about_customers(size: Size) -> List<List<Step>> {
     [filter("age", :below(int(5)))],
     [join("opted_out", "id", "id", :anti)],
     [join("accounts", "id", "id"), at_least("team", 2)],
-    [:overwrite(Overwrite { column: "plan", to: :value(int(2)), when: young })],
+    [:overwrite(Overwrite { column: "plan", to: :value(:text("closed")), when: young })],
     [deduplicate("id", :first)],
     [deduplicate("id", :last)],
   ]
@@ -159,11 +205,16 @@ fn any_later_steps_are_cheap(size: Size) {
   listed = filter("id", :one_of(List.filled_by(10, at => int(size - 10 + at))))
   for seed in 0..200 {
     var rng = random.new(u64(seed))
-    first: List<Step> = [one(edit rng, [at_least("spend", size - 10), copy listed])]
+    first: List<Step> = [one(edit rng, [top_ten(size), copy listed])]
     if rng.below(4) == 0 {
-      _ = ask(sources, first + with_histories(edit rng, size), `{"plan": 0}`)
+      _ = ask(sources, first + with_histories(edit rng, size), `{"plan": "basic"}`)
     } else {
-      expected = if rng.below(2) == 0 { `{"plan": 0}` } else { `{"plan": 0, "kind": 1}` }
+      expected = if rng.below(2) == 0 {
+        `{"plan": "basic"}`
+      } else {
+        `{"plan": "basic", "kind": 1}`
+      }
+
       _ = ask(sources, first + with_offers(edit rng, size), expected)
     }
   }
@@ -181,7 +232,7 @@ fn only_promising_changes_are_tried(size: Size) {
   ]
   var found = List<List<Step>>()
   for age in [size / 2, 5, 0] {
-    report = ask(sources, steps[..] + [filter("age", :below(int(age)))], `{"plan": 0}`)
+    report = ask(sources, steps[..] + [filter("age", :below(int(age)))], `{"plan": "basic"}`)
     found.push(report.suggestions.filter(it => it.step == 0).map(it => it.replacement))
   }
 
@@ -189,12 +240,17 @@ fn only_promising_changes_are_tried(size: Size) {
   check_answer("promising changes", is_right)
 }
 
-// Small questions come first, so that a cost which multiplies fails before it fills the memory.
+// The checks of memory come first, since they read the process's peak. Small questions come before
+// large ones, so that a cost which multiplies fails before it fills the memory.
 fn main() {
   a_change_that_works_is_cheap(25)
   a_change_that_works_is_cheap(100)
+  changes_that_all_fail_need_little_memory()
+  a_small_change_is_cheap_to_find()
+  any_suggestion_costs_a_few_runs()
   changes_that_fail_are_cheap(4000)
   only_promising_changes_are_tried(4000)
   changes_that_fail_are_cheap(64_000)
   any_later_steps_are_cheap(3000)
+  keeping_last_costs_what_keeping_first_does()
 }
