@@ -26,32 +26,30 @@ pub fn Outlook.new(plan: Plan, trail: Trail, first: Size) -> Outlook {
   Outlook { trail, stretch: Stretch.new(plan, first, plan.stages.size, described, :first) }
 }
 
-// With their duplicates left in, the later joins can make far more rows than any run does. So this
-// spends one credit for each row that it makes, and returns none if they run out.
-pub fn Outlook.reaches(edit self, step: Size, row: Row, edit credit: Int) -> Bool? {
+// With their duplicates left in, the later joins can make far more rows than any run does. So `pay`
+// is told how many rows each step makes, and can end the search by failing.
+pub fn Outlook.reaches<E>(edit self, step: Size, row: Row, pay: fn(Size) fails E) -> Bool {
   if not @trail.rows[step].fits(row.cells) { return false }
   key = (step, @stretch.view_of(step, row))
   if @settled.get(key) is some(answer) { return answer }
 
-  answer = try @search(step, row, edit credit)
+  answer = @search(step, row, pay)
   @settled[key] = answer
   answer
 }
 
-fn Outlook.search(edit self, first: Size, start: Row, edit credit: Int) -> Bool? {
+fn Outlook.search<E>(edit self, first: Size, start: Row, pay: fn(Size) fails E) -> Bool {
   var pending: List<(Size, Row)> = [(first, start)]
   while pending.pop() is some((step, row)) {
     if step == @stretch.end {
       if @trail.rows[step].fits(row.cells) { return true }
-    } else if credit <= 0 {
-      return none
     } else if step > first and pending.is_empty() and @has_many_partners(step, row) {
       // Rows that were told apart until now may be alike from here on, and share one search.
       // allow(may-not-terminate): Each call is for a later step, so the pipeline limits the depth.
-      return @reaches(step, row, edit credit)
+      return @reaches(step, row, pay)
     } else {
       children = @stretch.apply(step, [row])
-      credit -= children.size
+      pay(children.size)
       for child in take children { pending.push((step + 1, child)) }
     }
   }

@@ -42,6 +42,10 @@ pub fn Stretch.new(
   Stretch { plan, first, end, probes, keep }
 }
 
+pub fn Stretch.adds_partners(self) -> Bool {
+  @plan.stages[@first..@end].any(stage => stage.action.adds_partners())
+}
+
 // Returns all that can be found out, from this step on, about a row that it receives.
 pub fn Stretch.view_of(self, step: Size, row: Row) -> List<Value> {
   @probes[step - @first].map(probe => probe.result_for(row.cells[probe.column]))

@@ -5,23 +5,24 @@
 // changes under which it would get that far.
 
 import ./backward { Trail }
-import ./engine { Row }
+import ./engine
 import ./loosening { Changes }
-import ./outlook { Outlook }
 import ./plans { Plan, pick }
+import ./scouting { Scout, Swept }
 import ./spans { Covered, Span }
 import ./steps { Keep }
 import ./stretches { Probe, Stretch }
 import ./values { Value }
 
 // Each sweep takes up to this many times the rows that it needs to try one more change.
-const growth = 4
+const row_growth = 4
 
 // Where each change may cost as much as a run, a sweep tries up to this many times as many changes
 // as the last.
 const change_growth = 16
 
-data Swept { row: Row, alive: List<Span> }
+// A row that has more partners than this can make each change cost as much as a run.
+const few_partners = 16
 
 // Of the changes that produce the row, returns the one that lets the fewest rows past the filter.
 //
@@ -41,7 +42,7 @@ pub fn smallest_change(plan: Plan, trail: Trail, step: Size, changes: Changes) -
   is_each_costly = multiplies_winners(plan, step)
   var course = Course.new(plan, trail, step + 1), tried = 0
   while tried < ranked.size {
-    limit = growth * totals[tried]
+    limit = row_growth * totals[tried]
     most = if is_each_costly { change_growth * tried + 1 } else { ranked.size }
     tried = min(totals.partition_point(total => total <= limit), most)
     var rows = List<Swept>()
@@ -64,7 +65,7 @@ fn multiplies_winners(plan: Plan, step: Size) -> Bool {
   later[removal..].any(stage => {
     stage.action is :join(lookup)
       and lookup.kind != :anti
-      and lookup.index.any((_, records) => records.size > change_growth)
+      and lookup.index.any((_, records) => records.size > few_partners)
   })
 }
 
@@ -86,93 +87,46 @@ fn turns_of(input: [Swept], ranked: [Size]) -> (List<Size>, List<Int>) {
 // The steps after the filter.
 type Course {
   contests: List<Contest>,
-  outlook: Outlook,
-  credit: Int,  // How many more rows the outlook may make, to see past a removal of duplicates.
+  last_leg: Size,  // No step from here on removes duplicates.
+  scout: Scout,
 }
 
 // A step that removes duplicates, and the steps since the last one that did.
 data Contest { stretch: Stretch, key: List<Size>, keep: Keep }
 
-// The outlook is given enough credit to see each joined record once, and each row at each step.
 fn Course.new(plan: Plan, trail: Trail, first: Size) -> Course {
-  var contests = List<Contest>(), from = first, credit = 0
+  var contests = List<Contest>(), from = first
   for step in first..plan.stages.size {
-    action = plan.stages[step].action
-    if action is :join(lookup) { credit += lookup.table.rows.size }
-    :deduplicate(key, keep) = action else continue
+    :deduplicate(key, keep) = plan.stages[step].action else continue
     stretch = Stretch.new(plan, from, step, key.map(column => Probe { column }), keep)
     contests.push(Contest { stretch, key, keep })
     from = step + 1
   }
 
-  Course { contests, outlook: Outlook.new(plan, trail, first), credit }
+  Course { contests, last_leg: from, scout: Scout.new(plan, trail, first) }
 }
 
 // Returns the changes under which these rows, which the filter lets past, end up as described.
 fn Course.producing(edit self, take rows: List<Swept>) -> List<Span> {
-  var from = @outlook.stretch.first
-  @credit += (@outlook.stretch.end - from) * rows.size
-  if rows.all(swept => @outlook.reaches(from, swept.row, edit @credit) == false) { return [] }
-
-  for edit contest in @contests {
-    rows = contest.winners(rows, edit @outlook, edit @credit)
-    from = contest.stretch.end + 1
-  }
-
-  // With no duplicates left to remove, the outlook is exact, and is no more work than the steps.
-  var unlimited = Int.max_value()
-  reaching(edit @outlook, from, rows, edit unlimited) else panic("the credit can't run out")
+  if @scout.rules_out(rows) { return [] }
+  for edit contest in @contests { rows = contest.winners(rows, edit @scout) }
+  @scout.finish(@last_leg, rows)
 }
 
 // A row wins its key under the changes that keep it alive, and none of the rows preferred to it.
 // They go through one at a time, the preferred ones first, so that a loser is never stored.
-//
-// A change is hopeless if none of its rows would end up as described, even with no more duplicates
-// removed. Before a join, finding that out can save nearly all of the work, or cost far more than
-// the work does. So the work earns credit, and the outlook tries again when that has doubled.
-fn Contest.winners(
-  edit self,
-  take rows: List<Swept>,
-  edit outlook: Outlook,
-  edit credit: Int,
-) -> List<Swept> {
+fn Contest.winners(edit self, take rows: List<Swept>, edit scout: Scout) -> List<Swept> {
   var taken = Map<List<Value>, Covered>(), kept = List<Swept>()
-  var hopeful: Covered? = none, needed = 0
-  has_join =
-    @stretch.plan.stages[@stretch.first..@stretch.end].any(stage => stage.action.adds_partners())
   if @keep == :last { rows.reverse() }
-  for swept in rows {
-    if has_join and hopeful is none and credit >= needed {
-      needed = 2 * credit + rows.size
-      hopeful = reaching(edit outlook, @stretch.first, rows, edit credit).map(Covered.of)
-    }
-
-    if hopeful is some(changes) and not swept.alive.any(span => changes.overlaps(span)) { continue }
-    var children: List<Row> = [swept.row]
-    for step in @stretch.first..@stretch.end {
-      children = @stretch.apply(step, children)
-      credit += children.size
-    }
-
+  scout.take_through(edit @stretch, rows, (changes, children) => {
     if @keep == :last { children.reverse() }
     for row in take children {
       edit covered = taken.get_or_insert_by(pick(row.cells, @key), () => Covered.new())
-      alive = swept.alive.flat_map(span => covered.cover(span))
+      alive = changes.flat_map(span => covered.cover(span))
       if not alive.is_empty() { kept.push(Swept { row, alive }) }
     }
-  }
+  })
 
   if @keep == :last { kept.reverse() }
   kept
-}
-
-// Returns the changes under which one of these rows would end up as described if no more duplicates
-// were removed, or none if the credit runs out.
-fn reaching(edit outlook: Outlook, step: Size, rows: [Swept], edit credit: Int) -> List<Span>? {
-  var found = List<Span>()
-  for swept in rows {
-    if try outlook.reaches(step, swept.row, edit credit) { found.extend(swept.alive) }
-  }
-
-  found
 }
