@@ -11,6 +11,7 @@ import ./src/engine
 import ./src/names
 import ./src/patterns
 import ./src/plans
+import ./src/reruns { Question }
 import ./src/rounding { Units }
 import ./src/routes
 import ./src/steps
@@ -47,8 +48,8 @@ pub type Loss = blame.Loss
 pub type Reason = blame.Reason
 pub type Suggestion = suggestions.Suggestion
 pub type Route = routes.Route
-pub type ChangeSet = change_sets.ChangeSet
-pub type Replacement = change_sets.Replacement
+pub type ChangeSet = reruns.ChangeSet
+pub type Replacement = reruns.Replacement
 pub type NoChange = change_sets.NoChange
 
 pub fn int(number: Int) -> Value { values.int(number) }
@@ -124,7 +125,7 @@ pub fn explain(
   claim if succeeds and result is :lost(report) {
     every suggestion in report.suggestions {
       suggestions.is_confirmed(
-        suggestions.Question { sources, pipeline, expected, output: run(sources, pipeline) },
+        Question { sources, pipeline, expected, output: run(sources, pipeline) },
         suggestion,
       )
     }
@@ -162,7 +163,7 @@ pub fn explain(
 
   proof blame.none_is_unexplained(losses, plan, goal, 0)
   if not losses.is_empty() {
-    question = suggestions.Question { sources, pipeline, expected, output }
+    question = Question { sources, pipeline, expected, output }
     return :lost(Report {
       losses,
       suggestions: suggestions.suggest(question, plan, whole, losses, units),
@@ -202,8 +203,8 @@ pub fn explain_in_full(
 
   // The set produces the row, and its counts are right.
   claim if succeeds and result is :lost(report) and report.change_set is some(set) {
-    change_sets.is_confirmed(
-      suggestions.Question { sources, pipeline, expected, output: run(sources, pipeline) },
+    reruns.is_confirmed(
+      Question { sources, pipeline, expected, output: run(sources, pipeline) },
       set,
     )
   }
@@ -228,7 +229,7 @@ pub fn explain_in_full(
     found = routes.follow(plan, backward.whole_trail(plan, goal))
     if report.suggestions.is_empty() {
       output = run(sources, pipeline)
-      question = suggestions.Question { sources, pipeline, expected, output }
+      question = Question { sources, pipeline, expected, output }
       units = Units.new(pipeline, round_to)
       report.change_set = change_sets.find(question, plan, goal, found, units)
       if report.change_set is none { report.no_change = change_sets.why_none(pipeline, found) }

@@ -2,9 +2,10 @@
 
 import json { Json }
 import ./blame { Loss, Reason, Search }
-import ./change_sets { ChangeSet, NoChange }
+import ./change_sets { NoChange }
 import ./conflicts { Conflict }
 import ./engine { Source }
+import ./reruns { ChangeSet }
 import ./routes { Route }
 import ./steps { Condition, Overwrite, Pipeline, Step, Test }
 import ./suggestions { Suggestion }

@@ -1,37 +1,15 @@
 // Finds the smallest set of changes to simple filters that gets a route's row through, and tries
 // it.
 
-import json { Json }
 import ./loosening { Changes }
 import ./patterns { Pattern }
 import ./plans { Plan }
+import ./reruns { ChangeSet, Question, Replacement }
 import ./rounding { Units }
 import ./routes { Route }
-import ./steps { Condition, Pipeline, Step }
-import ./suggestions { Counts, Question }
+import ./steps { Condition, Pipeline }
 import ./trial { Choice, Trial }
 import ./values { Value }
-
-// The counts are the same as a suggestion's, for one rerun with all of the replacements.
-pub data ChangeSet {
-  replacements: List<Replacement>,  // In step order.
-  expected_rows: Size,
-  other_rows: Size,
-  displaced_rows: Size,
-}
-
-pub data Replacement { step: Size, replacement: Step }
-
-pub ChangeSet is Json
-
-pub fn ChangeSet.applied_to(self, take pipeline: Pipeline) -> Pipeline {
-  replaced(pipeline, @replacements)
-}
-
-fn replaced(take pipeline: Pipeline, replacements: [Replacement]) -> Pipeline {
-  for one in replacements { pipeline.steps[one.step] = one.replacement }
-  pipeline
-}
 
 // Why there's neither a suggestion nor a set.
 pub type NoChange =
@@ -59,7 +37,7 @@ pub fn find(
   routes: [Route],
   units: Units,
 ) -> ChangeSet? {
-  claim if result is some(set) { is_confirmed(question, set) }
+  claim if result is some(set) { reruns.is_confirmed(question, set) }
   claim if result is some(set) { only_loosens(question.pipeline, set.replacements) }
 
   pipeline = question.pipeline
@@ -84,58 +62,7 @@ pub fn find(
     Replacement { step: choice.step, replacement: changes[choice.step].replacement(choice.change) }
   })
 
-  offer(question, replacements, units)
-}
-
-// Rounded bounds can admit a duplicate that replaces the row. They're then rounded one at a time,
-// in step order, and any that would lose the row is left unrounded.
-fn offer(question: Question, smallest: [Replacement], units: Units) -> ChangeSet {
-  claim is_confirmed(question, result)
-  claim result.replacements.size == smallest.size and every at, one in result.replacements {
-    one.step == smallest[at].step
-      and rounding.passes_as_much(one.replacement, smallest[at].replacement)
-  }
-
-  rounded = smallest.map(one => {
-    Replacement { step: one.step, replacement: units.round(one.replacement) else one.replacement }
-  })
-
-  if rerun(question, rounded) is some(whole) { return whole }
-
-  var set = rerun(question, smallest) else panic("a set that works in the trial works in a rerun")
-  for at, one in rounded {
-    if one == smallest[at] { continue }
-    var replacements = copy set.replacements
-    replacements[at] = one
-    if rerun(question, replacements) is some(rounder) { set = rounder }
-  }
-
-  set
-}
-
-// Returns none if the changes don't produce the expected row.
-fn rerun(question: Question, replacements: [Replacement]) -> ChangeSet? {
-  Counts { expected_rows, other_rows, displaced_rows } =
-    try suggestions.count_rerun(question, replaced(question.pipeline, replacements))
-  ChangeSet { replacements, expected_rows, other_rows, displaced_rows }
-}
-
-// The changed pipeline runs, it produces the expected row, and the counts are of its output.
-pub spec fn is_confirmed(question: Question, set: ChangeSet) -> Bool {
-  if any one in set.replacements { one.step >= question.pipeline.steps.size } { return false }
-  suggestions.is_rerun(question, set.applied_to(question.pipeline), Counts {
-    expected_rows: set.expected_rows,
-    other_rows: set.other_rows,
-    displaced_rows: set.displaced_rows,
-  })
-}
-
-// Each replaces a simple filter with one that reads the same column, and passes all that it did.
-pub spec fn only_loosens(pipeline: Pipeline, replacements: [Replacement]) -> Bool {
-  every one in replacements {
-    pipeline.steps.get(one.step) is some(:filter(condition))
-      and loosening.is_looser(one.replacement, condition.column, condition.test)
-  }
+  reruns.offer(question, replacements, units)
 }
 
 // A value that has to get past the simple filter at a step.
@@ -211,4 +138,14 @@ fn Tie.cheap_order(self) -> List<Int> {
 fn first_working(edit trial: Trial, tie: Tie) -> Int? {
   if trial.works(tie.sets[0]) { return 0 }
   tie.cheap_order().filter(at => at > 0 and trial.works(tie.sets[at])).min()
+}
+
+// The rest is for claims.
+
+// Each replaces a simple filter with one that reads the same column, and passes all that it did.
+pub spec fn only_loosens(pipeline: Pipeline, replacements: [Replacement]) -> Bool {
+  every one in replacements {
+    pipeline.steps.get(one.step) is some(:filter(condition))
+      and loosening.is_looser(one.replacement, condition.column, condition.test)
+  }
 }
