@@ -14,6 +14,7 @@ import ./src/plans
 import ./src/reruns { Question }
 import ./src/rounding { Units }
 import ./src/routes
+import ./src/searches
 import ./src/steps
 import ./src/suggestions
 import ./src/tables
@@ -41,7 +42,7 @@ pub type Problem = plans.Problem
 pub type Answer = answers.Answer
 pub type Report = answers.Report
 pub type Clues = answers.Clues
-pub type Search = blame.Search
+pub type Search = searches.Search
 pub type Conflict = conflicts.Conflict
 pub type Source = engine.Source
 pub type Loss = blame.Loss
@@ -174,7 +175,7 @@ pub fn explain(
   parts = blame.follow(plan, partial)
   if not parts.is_empty() { return :partial_matches(parts) }
   :no_source(Clues {
-    searches: blame.searches(plan, partial),
+    searches: searches.find(plan, partial),
     overwrites: conflicts.find(pipeline.steps, expected),
   })
 }

@@ -1,12 +1,13 @@
 // What a question's answer can be, and how it's put into words.
 
 import json { Json }
-import ./blame { Loss, Reason, Search }
+import ./blame { Loss, Reason }
 import ./change_sets { NoChange }
 import ./conflicts { Conflict }
 import ./engine { Source }
 import ./reruns { ChangeSet }
 import ./routes { Route }
+import ./searches { Search }
 import ./steps { Condition, Overwrite, Pipeline, Step, Test }
 import ./suggestions { Suggestion }
 import ./values { Record }

@@ -2,12 +2,13 @@
 
 import json { Json }
 import ./backward { Trail }
-import ./candidates { Finder }
+import ./candidates { Finder, Marked }
 import ./engine { Row, Source }
+import ./fixed_values
 import ./patterns { Pattern, known }
 import ./plans { Lookup, Plan, Stage, pick }
 import ./prospects { could_become }
-import ./tables { Table, record_of }
+import ./tables { record_of }
 import ./values { Record, Value }
 
 // A candidate that a step received, and didn't pass on as described.
@@ -37,7 +38,7 @@ pub fn follow(plan: Plan, trail: Trail) -> List<Loss> {
 
   spec goal = trail.goal()
   var finder = Finder.new(plan, trail), losses = List<Loss>()
-  var input = marked(edit finder, 0, engine.first_rows(plan))
+  var input = finder.marked(0, engine.first_rows(plan))
   for step, stage in plan.stages {
     invariant identical(input.rows[..], engine.received(plan, step))
     invariant if trail.is_whole {
@@ -52,9 +53,9 @@ pub fn follow(plan: Plan, trail: Trail) -> List<Loss> {
       every done in 0..step { has_all(losses, plan, goal, done) }
     }
 
-    var output = marked(edit finder, step + 1, engine.apply(stage.action, input.rows))
+    var output = finder.marked(step + 1, engine.apply(stage.action, input.rows))
     if not trail.is_whole {
-      discount_fixed_values(stage, trail.rows[step + 1], input, edit output)
+      fixed_values.discount(stage, trail.rows[step + 1], input, edit output)
     }
 
     prove if trail.is_whole {
@@ -74,6 +75,133 @@ pub fn follow(plan: Plan, trail: Trail) -> List<Loss> {
 
   losses
 }
+
+// Returns a loss for each candidate that the step receives, and makes no candidate from.
+fn lost_rows(step: Size, stage: Stage, input: Marked, output: Marked) -> List<Loss> {
+  claim every loss in result {
+    loss.step == step and any at, row in input.rows {
+      is_lost(at, input, output) and is_about_row(loss, stage, row)
+    }
+  }
+
+  claim every at, row in input.rows {
+    if is_lost(at, input, output) {
+      any loss in result { loss.step == step and is_about_row(loss, stage, row) }
+    }
+  }
+
+  winners = engine.winners_of(stage.action, input.rows)
+  lost_positions(input, output).map(at => Loss {
+    step,
+    sources: input.rows[at].sources.value,
+    row: record_of(stage.columns, input.rows[at].cells),
+    reason: reason_for(stage, input.rows[at].cells, input.rows[winners.get(at) else at]),
+  })
+}
+
+fn lost_positions(input: Marked, output: Marked) -> List<Size> {
+  claim every at in result { at < input.rows.size }
+  claim every at in 0..input.rows.size { result.has(at) == is_lost(at, input, output) }
+
+  var survives = List.filled(input.rows.size, false)
+  for at, row in output.rows {
+    invariant every position in 0..input.rows.size {
+      survives[position] == any i in 0..at {
+        output.rows[i].parent == position and output.is_candidate.get(i) == true
+      }
+    }
+
+    if output.is_candidate[at] { survives[row.parent] = true }
+  }
+
+  var lost = List<Size>()
+  for at in 0..input.rows.size {
+    if input.is_candidate[at] and not survives[at] { lost.push(at) }
+  }
+
+  lost
+}
+
+// Returns a loss for each candidate in the join's table that isn't in any candidate that it makes.
+fn lost_records(
+  step: Size,
+  lookup: Lookup,
+  is_candidate: [Bool],
+  input: Marked,
+  output: Marked,
+) -> List<Loss> {
+  claim every loss in result { loss.step == step and is_about_record(loss, lookup) }
+  claim every loss in result {
+    every at, child in output.rows {
+      not is_joined_from(loss, input.rows, child) or output.is_candidate.get(at) != true
+    }
+  }
+
+  var made_from = List.filled(lookup.table.rows.size, List<Size>())
+  for at, row in output.rows {
+    invariant every done, child in output.rows[..at] {
+      if input.rows.get(child.parent) is some(parent)
+          and child.sources.get(parent.sources.size) is some(source) {
+        made_from.get(source.record) is some(children) and children.has(done)
+      }
+    }
+
+    // A left join's row gains no source if it has no partner.
+    if row.sources.get(input.rows[row.parent].sources.size) is some(source) {
+      made_from[source.record].push(at)
+    }
+  }
+
+  var losses = List<Loss>()
+  for record, cells in lookup.table.rows {
+    if not is_candidate[record] or made_from[record].any(at => output.is_candidate[at]) { continue }
+    partners = made_from[record].flat_map(at => input.rows[output.rows[at].parent].sources.value)
+    losses.push(Loss {
+      step,
+      sources: [Source { table: lookup.name, record }],
+      row: record_of(lookup.table.columns, cells),
+      reason: if partners.is_empty() {
+        :no_partner(key_of(lookup.table.columns, cells, lookup.table_key))
+      } else {
+        :wrong_partners(partners)
+      },
+    })
+  }
+
+  losses
+}
+
+// If the step removes duplicates, `kept` is the row that it keeps for this one's key.
+pub fn reason_for(stage: Stage, cells: [Value], kept: Row) -> Reason {
+  match stage.action {
+    :filter(_) => :filtered
+    :rename | :select(_) => panic("a step that only moves columns keeps every candidate")
+    :join(lookup) => join_reason(lookup, stage.columns, cells)
+    :overwrite(write) => if write.applies(cells) {
+      // A column that's being added starts as null.
+      old_value = cells.get(write.column) else :null
+      :overwritten(write.name, old_value, engine.overwritten(write, cells)[write.column])
+    } else {
+      :not_overwritten(write.name)
+    }
+    :deduplicate(_, _) => :replaced_by(kept.sources.value)
+  }
+}
+
+fn join_reason(lookup: Lookup, columns: [Text], cells: [Value]) -> Reason {
+  partners = lookup.partners(cells)
+  first = partners.first() else return :no_partner(key_of(columns, cells, lookup.row_key))
+  match lookup.kind {
+    :anti => :excluded_by(Source { table: lookup.name, record: first })
+    :inner | :left => :wrong_partners(partners.map(record => Source { table: lookup.name, record }))
+  }
+}
+
+fn key_of(columns: [Text], cells: [Value], key: [Size]) -> Record {
+  record_of(key.map(at => columns[at]), pick(cells, key))
+}
+
+// The rest is for claims.
 
 // No step is blamed unfairly, and none that stops a candidate is let off.
 pub spec fn is_exact(losses: [Loss], plan: Plan, goal: Pattern) -> Bool {
@@ -165,206 +293,9 @@ spec fn is_about_record(loss: Loss, lookup: Lookup) -> Bool {
     and loss.row == record_of(lookup.table.columns, cells)
 }
 
-// The rows between two steps.
-data Marked { rows: List<Row>, is_candidate: List<Bool> }
-
-fn marked(edit finder: Finder, step: Size, take rows: List<Row>) -> Marked {
-  claim identical(result.rows, old rows)
-    and identical(finder.plan, old finder.plan)
-    and identical(finder.trail, old finder.trail)
-  claim if finder.trail.is_whole {
-    candidates.are_marked(finder.plan, finder.trail.goal(), step, result.rows, result.is_candidate)
-  }
-
-  is_candidate = finder.mark_rows(step, rows)
-  Marked { rows, is_candidate }
-}
-
-// A fixed value says nothing about any one row. So a row is only a partial match if the row that it
-// was made from is, or if this step gives it a described value of its own.
-fn discount_fixed_values(stage: Stage, after: Pattern, input: Marked, edit output: Marked) {
-  claim identical(output.rows, old output.rows)
-
-  for at, row in output.rows {
-    if output.is_candidate[at] and not input.is_candidate[row.parent] {
-      output.is_candidate[at] = given_columns(stage, input.rows[row.parent].cells)
-        .any(column => after.is_evidence(column, row.cells[column]))
-    }
-  }
-}
-
-// Returns the columns in which the step gives this row a value that depends on the row. A copy with
-// no condition gives none, since its value counts only if it already did.
-fn given_columns(stage: Stage, cells: [Value]) -> List<Size> {
-  match stage.action {
-    :overwrite(write) if write.when is not none => {
-      // A new column is null where the condition isn't met.
-      if write.applies(cells) or write.column == cells.size { [write.column] } else { [] }
-    }
-    :join(lookup) => {
-      // A partner has the key as a value of its own, even if the row's is a fixed one.
-      added = List.filled_by(lookup.added.size, at => Size(cells.size + at))
-      if lookup.partners(cells).is_empty() { added } else { added + lookup.row_key }
-    }
-    :overwrite(_) | :filter(_) | :rename | :select(_) | :deduplicate(_, _) => []
-  }
-}
-
-fn lost_rows(step: Size, stage: Stage, input: Marked, output: Marked) -> List<Loss> {
-  claim every loss in result {
-    loss.step == step and any at, row in input.rows {
-      is_lost(at, input, output) and is_about_row(loss, stage, row)
-    }
-  }
-
-  claim every at, row in input.rows {
-    if is_lost(at, input, output) {
-      any loss in result { loss.step == step and is_about_row(loss, stage, row) }
-    }
-  }
-
-  winners = engine.winners_of(stage.action, input.rows)
-  lost_positions(input, output).map(at => Loss {
-    step,
-    sources: input.rows[at].sources.value,
-    row: record_of(stage.columns, input.rows[at].cells),
-    reason: reason_for(stage, input.rows[at].cells, input.rows[winners.get(at) else at]),
-  })
-}
-
 // The row is a candidate, and nothing that the step makes from it is one.
 spec fn is_lost(position: Int, input: Marked, output: Marked) -> Bool {
   input.is_candidate.get(position) == true and every at, row in output.rows {
     row.parent != position or output.is_candidate.get(at) != true
   }
-}
-
-fn lost_positions(input: Marked, output: Marked) -> List<Size> {
-  claim every at in result { at < input.rows.size }
-  claim every at in 0..input.rows.size { result.has(at) == is_lost(at, input, output) }
-
-  var survives = List.filled(input.rows.size, false)
-  for at, row in output.rows {
-    invariant every position in 0..input.rows.size {
-      survives[position] == any i in 0..at {
-        output.rows[i].parent == position and output.is_candidate.get(i) == true
-      }
-    }
-
-    if output.is_candidate[at] { survives[row.parent] = true }
-  }
-
-  var lost = List<Size>()
-  for at in 0..input.rows.size {
-    if input.is_candidate[at] and not survives[at] { lost.push(at) }
-  }
-
-  lost
-}
-
-// Does the same for the candidates in a joined table.
-fn lost_records(
-  step: Size,
-  lookup: Lookup,
-  is_candidate: [Bool],
-  input: Marked,
-  output: Marked,
-) -> List<Loss> {
-  claim every loss in result { loss.step == step and is_about_record(loss, lookup) }
-  claim every loss in result {
-    every at, child in output.rows {
-      not is_joined_from(loss, input.rows, child) or output.is_candidate.get(at) != true
-    }
-  }
-
-  var made_from = List.filled(lookup.table.rows.size, List<Size>())
-  for at, row in output.rows {
-    invariant every done, child in output.rows[..at] {
-      if input.rows.get(child.parent) is some(parent)
-          and child.sources.get(parent.sources.size) is some(source) {
-        made_from.get(source.record) is some(children) and children.has(done)
-      }
-    }
-
-    // A left join's row gains no source if it has no partner.
-    if row.sources.get(input.rows[row.parent].sources.size) is some(source) {
-      made_from[source.record].push(at)
-    }
-  }
-
-  var losses = List<Loss>()
-  for record, cells in lookup.table.rows {
-    if not is_candidate[record] or made_from[record].any(at => output.is_candidate[at]) { continue }
-    partners = made_from[record].flat_map(at => input.rows[output.rows[at].parent].sources.value)
-    losses.push(Loss {
-      step,
-      sources: [Source { table: lookup.name, record }],
-      row: record_of(lookup.table.columns, cells),
-      reason: if partners.is_empty() {
-        :no_partner(key_of(lookup.table.columns, cells, lookup.table_key))
-      } else {
-        :wrong_partners(partners)
-      },
-    })
-  }
-
-  losses
-}
-
-// If the step removes duplicates, `kept` is the row that it keeps for this one's key.
-pub fn reason_for(stage: Stage, cells: [Value], kept: Row) -> Reason {
-  match stage.action {
-    :filter(_) => :filtered
-    :rename | :select(_) => panic("a step that only moves columns keeps every candidate")
-    :join(lookup) => join_reason(lookup, stage.columns, cells)
-    :overwrite(write) => if write.applies(cells) {
-      // A column that's being added starts as null.
-      old_value = cells.get(write.column) else :null
-      :overwritten(write.name, old_value, engine.overwritten(write, cells)[write.column])
-    } else {
-      :not_overwritten(write.name)
-    }
-    :deduplicate(_, _) => :replaced_by(kept.sources.value)
-  }
-}
-
-fn join_reason(lookup: Lookup, columns: [Text], cells: [Value]) -> Reason {
-  partners = lookup.partners(cells)
-  first = partners.first() else return :no_partner(key_of(columns, cells, lookup.row_key))
-  match lookup.kind {
-    :anti => :excluded_by(Source { table: lookup.name, record: first })
-    :inner | :left => :wrong_partners(partners.map(record => Source { table: lookup.name, record }))
-  }
-}
-
-fn key_of(columns: [Text], cells: [Value], key: [Size]) -> Record {
-  record_of(key.map(at => columns[at]), pick(cells, key))
-}
-
-// A source column in which a described value was looked for, and how many records have it there.
-pub data Search { table: Text, column: Text, value: Value, matches: Size }
-
-pub fn searches(plan: Plan, partial: Trail) -> List<Search> {
-  require not partial.is_whole
-
-  var found = searches_in(plan.from, plan.start, partial.rows[0])
-  for step, pattern in partial.joined_records {
-    :join(lookup) = plan.stages[step].action else panic("only a join has a table")
-    found.append(searches_in(lookup.name, lookup.table, pattern))
-  }
-
-  found
-}
-
-fn searches_in(name: Text, table: Table, pattern: Pattern) -> List<Search> {
-  var found = List<Search>()
-  for columns, accepted in pattern.evidence().ways {
-    [at] = columns else panic("only a key has several columns, and a partial trail has no keys")
-    for values in accepted {
-      matches = table.rows.count(row => row[at] == values[0])
-      found.push(Search { table: name, column: table.columns[at], value: values[0], matches })
-    }
-  }
-
-  found
 }

@@ -37,6 +37,21 @@ pub fn Finder.new(plan: Plan, trail: Trail) -> Finder {
   Finder { plan, trail, strands: Strands.new(plan, trail.rows) }
 }
 
+// The rows between two steps.
+pub data Marked { rows: List<Row>, is_candidate: List<Bool> }
+
+pub fn Finder.marked(edit self, step: Size, take rows: List<Row>) -> Marked {
+  claim identical(result.rows, old rows)
+    and identical(@plan, old @plan)
+    and identical(@trail, old @trail)
+  claim if @trail.is_whole {
+    are_marked(@plan, @trail.goal(), step, result.rows, result.is_candidate)
+  }
+
+  is_candidate = @mark_rows(step, rows)
+  Marked { rows, is_candidate }
+}
+
 // Says which of the rows that a step receives are candidates.
 pub fn Finder.mark_rows(edit self, step: Size, rows: [Row]) -> List<Bool> {
   claim result.size == rows.size
