@@ -8,6 +8,7 @@ import ./src/blame
 import ./src/change_sets
 import ./src/conflicts
 import ./src/engine
+import ./src/losses
 import ./src/names
 import ./src/patterns
 import ./src/plans
@@ -45,8 +46,8 @@ pub type Clues = answers.Clues
 pub type Search = searches.Search
 pub type Conflict = conflicts.Conflict
 pub type Source = engine.Source
-pub type Loss = blame.Loss
-pub type Reason = blame.Reason
+pub type Loss = losses.Loss
+pub type Reason = losses.Reason
 pub type Suggestion = suggestions.Suggestion
 pub type Route = routes.Route
 pub type ChangeSet = reruns.ChangeSet

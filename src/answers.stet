@@ -1,10 +1,10 @@
 // What a question's answer can be, and how it's put into words.
 
 import json { Json }
-import ./blame { Loss, Reason }
 import ./change_sets { NoChange }
 import ./conflicts { Conflict }
 import ./engine { Source }
+import ./losses { Loss, Reason }
 import ./reruns { ChangeSet }
 import ./routes { Route }
 import ./searches { Search }

@@ -1,34 +1,13 @@
 // Follows candidates forward, and finds the step that loses each one.
 
-import json { Json }
 import ./backward { Trail }
 import ./candidates { Finder, Marked }
-import ./engine { Row, Source }
+import ./engine { Row }
 import ./fixed_values
+import ./losses { Loss, is_about_record, is_about_row, loss_of_record, loss_of_row }
 import ./patterns { Pattern, known }
-import ./plans { Lookup, Plan, Stage, pick }
+import ./plans { Lookup, Plan, Stage }
 import ./prospects { could_become }
-import ./tables { record_of }
-import ./values { Record, Value }
-
-// A candidate that a step received, and didn't pass on as described.
-pub data Loss {
-  step: Size,             // A position in the pipeline's steps.
-  sources: List<Source>,  // The records that the candidate was made from.
-  row: Record,            // The candidate as the step received it.
-  reason: Reason,
-}
-
-pub Loss is Json
-
-pub type Reason =
-  | filtered
-  | no_partner(key: Record)       // Nothing on the join's other side has this key.
-  | wrong_partners(List<Source>)  // It was joined to these, but no pair fits the description.
-  | excluded_by(Source)           // An anti join found this record, and maybe others.
-  | overwritten(column: Text, old_value: Value, new_value: Value)
-  | not_overwritten(column: Text)  // It needed this write, but didn't meet the condition.
-  | replaced_by(List<Source>)      // The row made from these records was kept for its key.
 
 // Returns the losses in step order.
 pub fn follow(plan: Plan, trail: Trail) -> List<Loss> {
@@ -91,11 +70,8 @@ fn lost_rows(step: Size, stage: Stage, input: Marked, output: Marked) -> List<Lo
   }
 
   winners = engine.winners_of(stage.action, input.rows)
-  lost_positions(input, output).map(at => Loss {
-    step,
-    sources: input.rows[at].sources.value,
-    row: record_of(stage.columns, input.rows[at].cells),
-    reason: reason_for(stage, input.rows[at].cells, input.rows[winners.get(at) else at]),
+  lost_positions(input, output).map(at => {
+    loss_of_row(step, stage, input.rows[at], () => input.rows[winners[at]])
   })
 }
 
@@ -153,52 +129,13 @@ fn lost_records(
   }
 
   var losses = List<Loss>()
-  for record, cells in lookup.table.rows {
+  for record in 0..lookup.table.rows.size {
     if not is_candidate[record] or made_from[record].any(at => output.is_candidate[at]) { continue }
     partners = made_from[record].flat_map(at => input.rows[output.rows[at].parent].sources.value)
-    losses.push(Loss {
-      step,
-      sources: [Source { table: lookup.name, record }],
-      row: record_of(lookup.table.columns, cells),
-      reason: if partners.is_empty() {
-        :no_partner(key_of(lookup.table.columns, cells, lookup.table_key))
-      } else {
-        :wrong_partners(partners)
-      },
-    })
+    losses.push(loss_of_record(step, lookup, record, partners))
   }
 
   losses
-}
-
-// If the step removes duplicates, `kept` is the row that it keeps for this one's key.
-pub fn reason_for(stage: Stage, cells: [Value], kept: Row) -> Reason {
-  match stage.action {
-    :filter(_) => :filtered
-    :rename | :select(_) => panic("a step that only moves columns keeps every candidate")
-    :join(lookup) => join_reason(lookup, stage.columns, cells)
-    :overwrite(write) => if write.applies(cells) {
-      // A column that's being added starts as null.
-      old_value = cells.get(write.column) else :null
-      :overwritten(write.name, old_value, engine.overwritten(write, cells)[write.column])
-    } else {
-      :not_overwritten(write.name)
-    }
-    :deduplicate(_, _) => :replaced_by(kept.sources.value)
-  }
-}
-
-fn join_reason(lookup: Lookup, columns: [Text], cells: [Value]) -> Reason {
-  partners = lookup.partners(cells)
-  first = partners.first() else return :no_partner(key_of(columns, cells, lookup.row_key))
-  match lookup.kind {
-    :anti => :excluded_by(Source { table: lookup.name, record: first })
-    :inner | :left => :wrong_partners(partners.map(record => Source { table: lookup.name, record }))
-  }
-}
-
-fn key_of(columns: [Text], cells: [Value], key: [Size]) -> Record {
-  record_of(key.map(at => columns[at]), pick(cells, key))
 }
 
 // The rest is for claims.
@@ -280,17 +217,6 @@ pub spec fn was_received(plan: Plan, loss: Loss) -> Bool {
   stage = plan.stages.get(loss.step) else return false
   (any row in engine.received(plan, loss.step) { is_about_row(loss, stage, row) })
     or (stage.action is :join(lookup) and is_about_record(loss, lookup))
-}
-
-spec fn is_about_row(loss: Loss, stage: Stage, row: Row) -> Bool {
-  loss.sources == row.sources.value and loss.row == record_of(stage.columns, row.cells)
-}
-
-spec fn is_about_record(loss: Loss, lookup: Lookup) -> Bool {
-  loss.sources is [source]
-    and source.table == lookup.name
-    and lookup.table.rows.get(source.record) is some(cells)
-    and loss.row == record_of(lookup.table.columns, cells)
 }
 
 // The row is a candidate, and nothing that the step makes from it is one.

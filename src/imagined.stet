@@ -74,13 +74,12 @@ pub fn Imagined.update(edit self, step: Size, take delta: Delta) -> Delta {
 
 // Returns what a step makes of one of the rows that it receives.
 pub fn Imagined.made_from(edit self, step: Size, row: Row) -> List<Row> {
-  winner = @winner(step, row) else return engine.apply(@plan.stages[step].action, [row])
-  if winner.sources == row.sources { [row] } else { [] }
+  if not @rivals.has(step) { return engine.apply(@plan.stages[step].action, [row]) }
+  if @winner(step, row).sources == row.sources { [row] } else { [] }
 }
 
-// Returns the row that the step keeps for this one's key, if it's a step that removes duplicates.
-pub fn Imagined.winner(edit self, step: Size, row: Row) -> Row? {
-  if not @rivals.has(step) { return none }
+// Returns the row that a step which removes duplicates keeps for this one's key.
+pub fn Imagined.winner(edit self, step: Size, row: Row) -> Row {
   @catch_up(step)
   @rivals[step].winner(row)
 }

@@ -2,13 +2,12 @@
 
 import json { Json }
 import ./backward { Trail }
-import ./blame { Loss }
 import ./candidates { Finder }
 import ./engine { Row, Source }
 import ./imagined { Imagined }
+import ./losses { Loss, loss_of_row }
 import ./plans { Action, Plan, pick }
 import ./rivals { Delta }
-import ./tables { record_of }
 import ./values { Value }
 
 pub data Route {
@@ -70,15 +69,20 @@ fn Walk.visit(edit self, first: Size, received: [Row]) {
   var rows = candidates_in(edit @finder, first, received), stops = List<Stop>()
   for step in first..@run.plan.stages.size {
     if rows.is_empty() { break }
+    stage = @run.plan.stages[step]
     for row in take replace(edit rows, []) {
       made = @run.made_from(step, row)
       onward = candidates_in(edit @finder, step + 1, made)
       if not onward.is_empty() {
         rows.append(onward)
-      } else if let_past(@run.plan.stages[step].action, row) is some(passed) {
-        stops.push(Stop { loss: loss_of(edit @run, step, row), made, passed })
+        continue
+      }
+
+      loss = loss_of_row(step, stage, row, () => @run.winner(step, row))
+      if let_past(stage.action, row) is some(passed) {
+        stops.push(Stop { loss, made, passed })
       } else {
-        obstacles = @obstacles + [loss_of(edit @run, step, row)]
+        obstacles = @obstacles + [loss]
         @routes.push(Route { obstacles, sources: row.sources.value, reaches_output: false })
       }
     }
@@ -152,15 +156,5 @@ fn let_past(action: Action, row: Row) -> Row? {
       Row { ..row, cells: Frozen.of(cells) }
     }
     :filter(_) | :join(_) | :deduplicate(_, _) | :rename | :select(_) => row
-  }
-}
-
-fn loss_of(edit run: Imagined, step: Size, row: Row) -> Loss {
-  stage = run.plan.stages[step]
-  Loss {
-    step,
-    sources: row.sources.value,
-    row: record_of(stage.columns, row.cells),
-    reason: blame.reason_for(stage, row.cells, run.winner(step, row) else row),
   }
 }

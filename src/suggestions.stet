@@ -2,8 +2,8 @@
 
 import json { Json }
 import ./backward { Trail }
-import ./blame { Loss }
 import ./loosening { Changes }
+import ./losses { Loss }
 import ./plans { Plan }
 import ./reruns { ChangeSet, Question, Replacement }
 import ./rounding { Units }
