@@ -134,7 +134,7 @@ pub fn written_if(applies: Bool, write: Write, cells: [Value]) -> List<Value> {
 pub fn winners_of(action: Action, rows: [Row]) -> List<Size> {
   :deduplicate(key, keep) = action else return []
   var winners = List.filled(rows.size, Size(0))
-  for group in rivals(rows, key, keep) {
+  for group in groups_by_key(rows, key, keep) {
     for at in group { winners[at] = group[0] }
   }
 
@@ -142,7 +142,7 @@ pub fn winners_of(action: Action, rows: [Row]) -> List<Size> {
 }
 
 // Groups the positions of the rows that share a key, with the preferred row first in each group.
-fn rivals(rows: [Row], key: [Size], keep: Keep) -> List<List<Size>> {
+fn groups_by_key(rows: [Row], key: [Size], keep: Keep) -> List<List<Size>> {
   var groups = Map<List<Value>, List<Size>>()
   for at, row in rows { groups.get_or_insert(pick(row.cells, key), []).push(at) }
   groups.map((_, group) => if keep == :last { group.reversed() } else { group })

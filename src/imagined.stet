@@ -7,9 +7,10 @@
 // two of those steps until a later step is asked about, by when it may well have been undone.
 
 import sorted { SortedMap }
+import ./deltas { Backlog, Delta }
 import ./engine { Row }
 import ./plans { Plan }
-import ./rivals { Backlog, Delta, Rivals }
+import ./rivals { Rivals }
 
 pub type Imagined {
   pub readonly plan: read Plan,

@@ -8,7 +8,7 @@ import ./values { Value }
 
 pub type Outlook {
   trail: read Trail,
-  pub readonly stretch: Stretch,
+  pub readonly stretch: Stretch,  // It goes to the output, and skips each removal of duplicates.
   // For a step, and the stretch's view of a row that it receives.
   settled: Map<(Size, List<Value>), Bool> = Map(),
 }

@@ -3,11 +3,11 @@
 import json { Json }
 import ./backward { Trail }
 import ./candidates { Finder }
+import ./deltas { Delta }
 import ./engine { Row, Source }
 import ./imagined { Imagined }
 import ./losses { Loss, loss_of_row }
 import ./plans { Action, Plan, pick }
-import ./rivals { Delta }
 import ./values { Value }
 
 pub data Route {

@@ -13,7 +13,8 @@ pub type Reading = value | passes(read Matcher) | equals(Value)
 // With more tests than this on one column, it's cheaper to compare its values.
 const most_tests = 16
 
-// A run of steps, and what's asked of a row at the end of them. It removes no duplicates.
+// A run of steps, and what's asked of a row at the end of them. Any of the steps that would remove
+// duplicates is skipped, so a caller either ends the stretch before one, or wants them left in.
 pub type Stretch {
   pub readonly plan: read Plan,
   pub readonly first: Size,
@@ -51,7 +52,7 @@ pub fn Stretch.view_of(self, step: Size, row: Row) -> List<Value> {
   @probes[step - @first].map(probe => probe.result_for(row.cells[probe.column]))
 }
 
-// Returns what a step makes of these rows, in order.
+// Returns what a step makes of these rows, in order, with their duplicates left in.
 pub fn Stretch.apply(edit self, step: Size, take rows: List<Row>) -> List<Row> {
   action = @plan.stages[step].action
   if action is :deduplicate(_, _) { return rows }

@@ -4,12 +4,12 @@
 // as much as the rows that the two treat differently.
 
 import sorted { Iter, SortedMap }
+import ./deltas { Delta, place_of }
 import ./engine { Row }
 import ./imagined { Imagined }
 import ./loosening { Changes }
 import ./patterns { Pattern }
 import ./plans { Plan }
-import ./rivals { Delta, place_of }
 import ./spans { Covered, Span }
 
 // One of the changes to the filter at a step, by its number.
