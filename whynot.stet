@@ -224,6 +224,9 @@ pub fn explain_in_full(
       }
   }
 
+  // Calling `explain` itself is what proves that the two answers agree. It keeps none of its work,
+  // so the plan, the trail and the output are made again here. That's within the few more runs that
+  // asking in full may cost.
   var answer = explain(sources, pipeline, expected, round_to)
   if edit answer is :lost(report) {
     plan = plans.plan(sources, pipeline)

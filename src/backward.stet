@@ -55,7 +55,7 @@ pub fn whole_trail(plan: Plan, goal: Pattern) -> Trail {
     origins = table_origins(lookup, width, :absent)
 
     // A record that only has the key adds nothing to what the rows on the other side show.
-    added = Pattern { needs: rows[step + 1].needs.map(need => reading_past(need, width)) }
+    added = Pattern { needs: rows[step + 1].needs.map(need => need.reading(at => at >= width)) }
     evidence = added.evidence().traced(origins)
     joined_records[step] = rows[step + 1].traced(origins).with_need(evidence)
   }
@@ -180,18 +180,13 @@ fn before_write(write: Write, width: Size, after: Pattern) -> Pattern {
     }
   }
 
+  // A way that doesn't read the column is the same with the write as without. Tracing it both ways
+  // would merge its values with themselves, which can copy a joined table's keys at each overwrite.
   Pattern {
     needs: after.needs.map(need => {
-      need.traced(unwritten).either(reading(need, write.column).traced(written))
+      need.traced(unwritten).either(need.reading(at => at == write.column).traced(written))
     }),
   }
-}
-
-// Keeps the ways that read this column.
-fn reading(need: Need, column: Size) -> Need {
-  var ways = copy need.ways
-  ways.retain((columns, _) => columns.has(column))
-  Need { ways }
 }
 
 fn before_any_partner(lookup: Lookup, width: Size, after: Pattern) -> Pattern {
@@ -248,7 +243,16 @@ fn before_join(lookup: Lookup, width: Size, after: Pattern) -> Pattern {
   for need in after.needs {
     invariant every earlier in needs { is_implied(earlier, lookup, width, after) }
 
-    from_table = reading_past(need, width).traced(in_table)
+    added = need.reading(at => at >= width)
+    prove every row: Guess {
+      every next: Guess {
+        if row.size == width and row.is_prefix_of(next) and need.admits(next) {
+          added.admits(next) or need.admits(row)
+        }
+      }
+    }
+
+    from_table = added.traced(in_table)
     by_key = or_by_key(need.traced(unmatched), lookup, usable, from_table)
     prove is_implied(by_key, lookup, width, after)
     needs.push(by_key)
@@ -320,21 +324,6 @@ spec fn is_supplied(lookup: Lookup, records: [Size], from_table: Need, row: [Val
       and is_partner(lookup, row, cells)
       and from_table.admits(known(cells))
   }
-}
-
-// Keeps the ways that read one of the columns that a join adds.
-fn reading_past(need: Need, width: Size) -> Need {
-  claim every row: Guess {
-    every next: Guess {
-      if row.size == width and row.is_prefix_of(next) and need.admits(next) {
-        result.admits(next) or need.admits(row)
-      }
-    }
-  }
-
-  var ways = copy need.ways
-  ways.retain((columns, _) => columns.any(at => at >= width))
-  Need { ways }
 }
 
 // The origins of a joined row's columns in the joined table, which has the key and the added

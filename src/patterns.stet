@@ -104,6 +104,19 @@ pub fn Need.either(take self, other: Need) -> Need {
   self
 }
 
+// Keeps the ways that read one of the chosen columns.
+pub fn Need.reading(self, is_chosen: pure fn(Size) -> Bool) -> Need {
+  claim every c: List<Size> {
+    every v: List<Value> {
+      result.has(c, v) == (@has(c, v) and c.any(at => is_chosen(at)))
+    }
+  }
+
+  var ways = copy @ways
+  ways.retain((columns, _) => columns.any(at => is_chosen(at)))
+  Need { ways }
+}
+
 // Returns a need that's met by a row that holds one of the wanted values itself, and doesn't only
 // count on later steps to supply them.
 pub fn Pattern.evidence(self) -> Need {
@@ -158,9 +171,17 @@ pub fn Need.traced(self, origins: [Origin]) -> Need {
 fn traced_way(columns: [Size], accepted: Accepted, origins: [Origin]) -> Need {
   claim every values in accepted.value { result.covers(origins, columns, values) }
 
+  // The loop below would give the same answer in these three cases. But it reads every accepted
+  // value, and a step mustn't cost as much as a joined table if it has no bearing on that table.
+  //
+  // If each column has only moved, the values are the same ones, and are shared.
   sources = source_columns(columns, origins)
   if sources.size == columns.size { return Need.of(sources, accepted) }
+
+  // If one of them has no value, no row meets this way.
   if columns.any(at => origins[at] == :absent) { return Need {} }
+
+  // If they could all be anything, every row does, since a way always accepts some values.
   if columns.all(at => origins[at] == :unknown) { return Need.of([], Frozen.of(Set.of([[]]))) }
 
   var kept = Set<List<Value>>()
