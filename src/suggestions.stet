@@ -60,22 +60,21 @@ pub fn suggest(
     if rejected.is_empty() { continue }
     changes = Changes.new(condition, rejected)
     best = sweep.smallest_change(plan, trail, at, changes) else continue
-    smallest = Replacement { step: at, replacement: changes.replacement(best) }
-    found.push(suggestion_for(question, smallest, units))
+    found.push(suggestion_for(question, at, changes.replacement(best), units))
   }
 
   found.sorted_by(suggestion => suggestion.other_rows)
 }
 
-fn suggestion_for(question: Question, smallest: Replacement, units: Units) -> Suggestion {
+fn suggestion_for(question: Question, step: Size, take smallest: Step, units: Units) -> Suggestion {
   claim is_confirmed(question, result)
-  claim result.step == smallest.step
-    and rounding.passes_as_much(result.replacement, smallest.replacement)
+  claim result.step == step and rounding.passes_as_much(result.replacement, old smallest)
 
-  ChangeSet { replacements, expected_rows, other_rows, displaced_rows } =
-    reruns.offer(question, [smallest], units)
-  Replacement { step, replacement } = replacements[0]
-  prove replacements == [Replacement { step, replacement }]
+  var set = reruns.offer(question, [Replacement { step, replacement: smallest }], units)
+  spec offered = set.replacements
+  replacement = set.replacements.remove(0).replacement
+  prove offered == [Replacement { step, replacement }]
+  ChangeSet { expected_rows, other_rows, displaced_rows, .. } = set
   Suggestion { step, replacement, expected_rows, other_rows, displaced_rows }
 }
 
