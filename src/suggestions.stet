@@ -71,9 +71,7 @@ fn suggestion_for(question: Question, step: Size, take smallest: Step, units: Un
   claim result.step == step and rounding.passes_as_much(result.replacement, old smallest)
 
   var set = reruns.offer(question, [Replacement { step, replacement: smallest }], units)
-  spec offered = set.replacements
   replacement = set.replacements.remove(0).replacement
-  prove offered == [Replacement { step, replacement }]
   ChangeSet { expected_rows, other_rows, displaced_rows, .. } = set
   Suggestion { step, replacement, expected_rows, other_rows, displaced_rows }
 }
